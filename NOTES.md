@@ -1,0 +1,14 @@
+# Notes
+
+## Open questions about the spec
+- **How large is an oversized block?** The spec doesn't say. Each rule gets the limit that makes the best use of the budget, and the caller may set a ceiling on it.
+- **What if no key can subdivide an oversized block,** as when thousands of records are identical? It's cut into even runs, in record order, and the plan says so. Keeping it whole could cost more than the budget, and dropping it would lose the most obvious duplicates.
+- **What about a record that lacks the key that subdivides its block?** It leaves that block, since missing keys never form a block. Another rule may still pair it.
+
+## Rules that must always hold
+1. I never compare the same two records twice, or a record with itself.
+2. Two records are never paired because they both lack a key.
+3. I never get more pairs than my budget, and the plan tells me beforehand exactly how many I'll get.
+4. A known match is either among my pairs or in the plan's list of missed matches, and never in both.
+5. The plan that I read is the plan that runs: I get every pair that its rules describe, and no other.
+6. No block is larger than its rule's limit.
