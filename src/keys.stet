@@ -1,0 +1,54 @@
+// The caller's keys, with each value replaced by a small number so that it's cheap to group by.
+
+// Equal values have the same code, and codes count up from 0.
+internal type Code = Int where missing <= it
+
+// The code of a record that lacks the key.
+internal const missing = -1
+
+// One key's value for every record.
+internal type Column {
+  internal readonly name: Text,
+  internal readonly codes: List<Code>,
+  internal readonly code_count: Size,
+}
+
+// The keys of some records. A record is known by its position, counting from 0.
+pub type KeyTable { pub readonly record_count: Size, internal readonly columns: List<Column> }
+
+// Rules refer to keys by name, so two keys can't have the same one.
+pub data DuplicateKey { name: Text }
+
+pub DuplicateKey is Shown {
+  fn text(self) -> Text { "there's already a key named \"{@name}\"" }
+}
+
+pub fn KeyTable.new(record_count: Size) -> KeyTable { KeyTable { record_count, columns: [] } }
+
+// Adds a key, whose value for each record is what `value_of` returns for that record's position.
+// A value that's none, empty or only whitespace is missing. Others are compared byte for byte.
+pub fn KeyTable.add<E>(edit self, name: Str, value_of: fn(Size) -> Text? fails E)
+    fails DuplicateKey | E {
+  if @find(name) is not none { fail DuplicateKey { name } }
+
+  var known = Map<Text, Code>(), codes = List<Code>()
+  for record in 0..@record_count {
+    if value_of(record) is some(value) and not value.is_blank() {
+      codes.push(known.get_or_insert(value, known.size))
+    } else {
+      codes.push(missing)
+    }
+  }
+
+  @columns.push(Column { name, codes, code_count: known.size })
+}
+
+// Returns the position of the column that has this name.
+internal fn KeyTable.find(self, name: Str) -> Size? {
+  @columns.find_where(column => column.name == name)
+}
+
+// Whether both records have this key, with the same value.
+internal fn Column.agrees(self, a: Size, b: Size) -> Bool {
+  @codes[a] != missing and @codes[a] == @codes[b]
+}
