@@ -1,0 +1,41 @@
+import ./samples { table_of }
+
+fn lists(blocks: Blocks) -> List<List<Size>> {
+  List.filled_by(blocks.count(), at => blocks.block(at).list())
+}
+
+test "a key groups the records that share its value" {
+  table = table_of(["x", "y", "-", "x", "z", "y", "-", "x"])
+  blocks = Blocks.of_all(8).split(table.columns[0])
+  expect lists(blocks) == [[0, 3, 7], [1, 5]]
+  expect blocks.pair_count() == 4 and blocks.largest() == 3
+}
+
+test "a second key splits each block separately" {
+  table = table_of(["x1", "y1", "x1", "y1", "x2", "y-", "y-"])
+  expect lists(Blocks.of_all(7).split(table.columns[0]).split(table.columns[1])) == [[0, 2], [1, 3]]
+}
+
+test "a block that's within the limit isn't split" {
+  table = table_of(["x1", "x2", "x-", "y1", "y2", "y1", "y-"])
+  blocks = Blocks.of_all(7).split(table.columns[0])
+  expect lists(blocks.split(table.columns[1], limit: 3)) == [[0, 1, 2], [3, 5]]
+}
+
+test "fewer than two records make no block" {
+  blocks = Blocks.of_all(each(0, 1))
+  expect blocks.count() == 0 and blocks.pair_count() == 0 and blocks.largest() == 0
+}
+
+test "cutting makes even runs" {
+  expect lists(Blocks.of_all(7).cut(6)) == [[0, 1, 2], [3, 4, 5, 6]]
+  expect lists(Blocks.of_all(3).cut(2)) == [[1, 2]]
+}
+
+test "cutting loses no record, and uses the fewest runs that are within the limit" {
+  size = each(2..20)
+  limit = each(3..8)
+  runs = Blocks.of_all(size).cut(limit)
+  expect runs.members == Blocks.of_all(size).members
+  expect runs.largest() <= limit and (runs.count() - 1) * limit < size
+}
