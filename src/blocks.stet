@@ -42,6 +42,17 @@ internal fn Blocks.pair_count(self) -> Int {
 
 internal fn pairs_among(record_count: Size) -> Int { record_count * (record_count - 1) / 2 }
 
+// Returns the first record of each record's block. One that's in no block leads itself.
+internal fn Blocks.leaders(self, record_count: Size) -> List<Size> {
+  var leaders = List<Size>.filled_by(record_count, record => record)
+  for at in 0..@count() {
+    block = @block(at)
+    for record in block { leaders[record] = block[0] }
+  }
+
+  leaders
+}
+
 // Splits each block of more than `limit` records by a key. Records in it that lack the key drop
 // out.
 internal fn Blocks.split(self, column: Column, limit: Size = 1) -> Blocks {

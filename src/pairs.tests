@@ -1,0 +1,41 @@
+import ./samples { table_of }
+
+// Each key of the rows is a rule by itself.
+fn set_of(rows: [Str]) -> PairSet {
+  var set = PairSet.new(rows.size)
+  for column in table_of(rows).columns { set.add(Blocks.of_all(rows.size).split(column)) }
+  set
+}
+
+fn tuples(set: PairSet) -> List<(Size, Size)> { set.pairs().map(pair => (pair.first, pair.second)) }
+
+test "a pair that several rules bring together comes once" {
+  set = set_of(["x1p", "y1q", "x1p", "y2-", "z2-"])
+  expect tuples(set) == [(0, 1), (0, 2), (1, 2), (1, 3), (3, 4)]
+}
+
+test "a set has a pair in either order, but no record with itself or with one that doesn't exist" {
+  set = set_of(["x", "y", "x"])
+  expect set.has(0, 2) and set.has(2, 0)
+  expect not set.has(0, 1) and not set.has(0, 0) and not set.has(0, 3) and not set.has(3, 0)
+}
+
+test "without records or without rules there are no pairs" {
+  expect PairSet.new(each(0, 1, 5)).pairs().count() == 0
+  var set = PairSet.new(0)
+  set.add(Blocks.of_all(0))
+  expect set.pairs().count() == 0
+}
+
+test "an iterator that has ended stays ended" {
+  set = set_of(["x", "x"])
+  var pairs = set.pairs()
+  expect pairs.next() == Pair { first: 0, second: 1 }
+  expect pairs.next() is none and pairs.next() is none
+}
+
+test "counting gives up only above the limit" {
+  set = set_of(["xx", "xx", "xx"])
+  expect set.count_up_to(3) == 3 and set.count_up_to(2) is none
+  expect set_of(["x", "y"]).count_up_to(0) == 0
+}
