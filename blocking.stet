@@ -2,7 +2,18 @@
 
 pub module
 
+import ./src/errors
 import ./src/keys
+import ./src/pairs
+import ./src/plan
+import ./src/rules
 
 pub type KeyTable = keys.KeyTable
 pub type DuplicateKey = keys.DuplicateKey
+pub type Pair = pairs.Pair
+pub type Pairs = pairs.Pairs
+pub type Rule = rules.Rule
+pub type Subdivision = rules.Subdivision
+pub type BlockSize = rules.BlockSize
+pub type Plan = plan.Plan
+pub type PlanError = errors.PlanError

@@ -1,0 +1,23 @@
+// Why a plan couldn't be made.
+import ./pairs { Pair }
+
+pub type PlanError =
+  // A known match names a position that's past the last record.
+  | no_such_record(Pair)
+  // A known match names one record twice. No plan could find it, and it suggests mixed-up columns.
+  | self_match(Size)
+  // A rule names a key that the table doesn't have.
+  | no_such_key(Text)
+  // The given rules make more pairs than this budget.
+  | over_budget(Size)
+
+pub PlanError is Shown {
+  fn text(self) -> Text {
+    match self {
+      :no_such_record(pair) => "the known match of {pair} names a record that doesn't exist"
+      :self_match(record) => "a known match pairs record {record} with itself"
+      :no_such_key(name) => "there's no key named \"{name}\""
+      :over_budget(budget) => "the rules make more pairs than the budget of {budget.with_commas()}"
+    }
+  }
+}

@@ -1,0 +1,89 @@
+import blocking { Pair, Plan, Rule, Subdivision }
+import ./model { Key, Record, Records }
+
+type SmallLimit = Int where 2 <= it <= 5
+data RuleSketch { first: Key, second: Key?, limit: SmallLimit?, split_keys: List<Key> }
+
+fn rule_of(sketch: RuleSketch) -> Rule {
+  var keys: List<Text> = [sketch.first.name]
+  if sketch.second is some(second) { keys.push(second.name) }
+  limit = sketch.limit else return Rule { keys }
+  Rule {
+    keys,
+    subdivision: Subdivision {
+      max_block_size: limit,
+      keys: sketch.split_keys.map(key => key.name),
+    },
+  }
+}
+
+test "a plan gives just the pairs that its rules describe, if they fit the budget" (
+  records: Records,
+  sketches: List<RuleSketch>,
+  picks: List<(u8, u8)>,
+) {
+  table = model.table_of(records)
+  known = model.matches_of(picks, records.size)
+  rules = sketches.map(rule_of)
+  needed = model.pairs_of(records, rules).size
+
+  plan = Plan.from_rules(table, known, needed, rules)
+  expect plan.rules == rules
+  model.expect_sound(plan, records, known, needed)
+  if needed > 0 {
+    expect Plan.from_rules(table, known, needed - 1, rules) fails :over_budget(_)
+  }
+}
+
+const by_a: List<Rule> = [Rule { keys: ["a"] }]
+
+test "an oversized block is split key by key, and what's left is cut" {
+  records: List<Record> = [
+    // These are few enough after b, so c doesn't part them.
+    [:x, :x, :x],
+    [:x, :x, :y],
+    // These need c.
+    [:x, :y, :x],
+    [:x, :y, :y],
+    [:x, :y, :x],
+    // No key tells these apart.
+    [:x, :z, :z],
+    [:x, :z, :z],
+    [:x, :z, :z],
+    [:x, :z, :z],
+    // These drop out.
+    [:x, :absent, :x],
+    [:x, :absent, :x],
+    // This block was never oversized.
+    [:y, :absent, :x],
+    [:y, :z, :y],
+  ]
+
+  rule = Rule { keys: ["a"], subdivision: Subdivision { max_block_size: 2, keys: ["b", "c"] } }
+  plan = Plan.from_rules(model.table_of(records), [], 100, [rule])
+  expect plan.pairs().map(pair => (pair.first, pair.second))
+    == [(0, 1), (2, 4), (5, 6), (7, 8), (11, 12)]
+}
+
+test "a known match counts once, whichever way round it's given" {
+  table = model.table_of([[:x, :x, :x], [:y, :x, :x], [:x, :x, :x]])
+  known = [Pair { first: 2, second: 1 }, Pair { first: 2, second: 0 }, Pair { first: 1, second: 2 }]
+  plan = Plan.from_rules(table, known, 1, by_a)
+  expect plan.known_count == 2 and plan.missed == [Pair { first: 1, second: 2 }]
+}
+
+test "a known match has to name two records that exist" {
+  table = model.table_of([[:x, :x, :x], [:x, :x, :x]])
+  outside = each(Pair { first: 0, second: 2 }, Pair { first: 2, second: 0 })
+  expect Plan.from_rules(table, [outside], 1, by_a) fails :no_such_record(_)
+  expect Plan.from_rules(table, [Pair { first: 1, second: 1 }], 1, by_a) fails :self_match(1)
+}
+
+test "a rule has to name keys that exist, even if no block needs splitting" {
+  rule = each(
+    Rule { keys: ["a", "d"] },
+    Rule { keys: ["a"], subdivision: Subdivision { max_block_size: 9, keys: ["d"] } },
+  )
+
+  expect Plan.from_rules(model.table_of([]), [], 0, [rule]) fails :no_such_key("d")
+}
