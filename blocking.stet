@@ -16,4 +16,5 @@ pub type Rule = rules.Rule
 pub type Subdivision = rules.Subdivision
 pub type BlockSize = rules.BlockSize
 pub type Plan = plan.Plan
+pub type RuleSummary = plan.RuleSummary
 pub type PlanError = errors.PlanError

@@ -4,7 +4,12 @@ import ./keys { Column, missing }
 
 // Disjoint groups of records. Each has at least two, in rising order. `ends` has the position in
 // `members` at which each group ends.
-internal type Blocks { internal readonly members: List<Size> = [], ends: List<Size> = [] }
+internal type Blocks {
+  internal readonly members: List<Size> = [],
+  ends: List<Size> = [],
+  // How many oversized blocks `cut` divided to make these.
+  internal readonly cut_count: Size = 0,
+}
 
 // One block of all the records, which a rule's first key then splits.
 internal fn Blocks.of_all(record_count: Size) -> Blocks {
@@ -116,6 +121,7 @@ internal fn Blocks.cut(self, limit: Size) -> Blocks {
   for at in 0..@count() {
     block = @block(at)
     count = block.size.ceil_div(limit)
+    if count > 1 { runs.cut_count += 1 }
     for run in 0..count {
       runs.add(block[run * block.size / count..(run + 1) * block.size / count])
     }

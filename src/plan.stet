@@ -1,4 +1,5 @@
 // Some rules, applied to some records.
+import ./blocks { Blocks }
 import ./errors { PlanError }
 import ./keys { KeyTable }
 import ./matches
@@ -8,6 +9,8 @@ import ./rules { Rule }
 // A plan keeps what it needs to produce its pairs, so it can outlive the KeyTable.
 pub type Plan {
   pub readonly rules: List<Rule>,
+  // One for each rule.
+  pub readonly summaries: List<RuleSummary>,
   pub readonly budget: Size,
   // Exactly how many pairs `pairs` gives.
   pub readonly pair_count: Size,
@@ -18,17 +21,38 @@ pub type Plan {
   set: PairSet,
 }
 
+// What a rule does by itself. Rules overlap, so these can add up to more than the plan's totals.
+pub data RuleSummary {
+  pair_count: Int,
+  known_found: Int,
+  // The oversized blocks that were cut into runs, because the rule's keys didn't split them enough.
+  blocks_cut: Int,
+}
+
 // Makes a plan from the given rules, which may have been written by hand or learned from other
 // records. It fails if they make more than `budget` pairs. `known` may be empty.
 pub fn Plan.from_rules(table: KeyTable, known: [Pair], budget: Size, rules: [Rule]) -> Plan
     fails PlanError {
   known_matches = matches.normalize(known, table.record_count)
-  var set = PairSet.new(table.record_count)
-  for rule in rules { set.add(rule.blocks(table)) }
+  var set = PairSet.new(table.record_count), summaries = List<RuleSummary>()
+  for rule in rules {
+    blocks = rule.blocks(table)
+    set.add(blocks)
+    summaries.push(summarize(blocks, known_matches, table.record_count))
+  }
 
   pair_count = set.count_up_to(budget) else fail :over_budget(budget)
   missed = known_matches.filter(pair => not set.has(pair.first, pair.second))
-  Plan { rules, budget, pair_count, known_count: known_matches.size, missed, set }
+  Plan { rules, summaries, budget, pair_count, known_count: known_matches.size, missed, set }
+}
+
+fn summarize(blocks: Blocks, known: [Pair], record_count: Size) -> RuleSummary {
+  leaders = blocks.leaders(record_count)
+  RuleSummary {
+    pair_count: blocks.pair_count(),
+    known_found: known.count(pair => leaders[pair.first] == leaders[pair.second]),
+    blocks_cut: blocks.cut_count,
+  }
 }
 
 // Returns an iterator over the pairs that are worth comparing. It works them out as it goes.
@@ -36,3 +60,31 @@ pub fn Plan.pairs(self) -> Pairs { @set.pairs() }
 
 // Whether `pairs` gives these two records, in either order.
 pub fn Plan.has_pair(self, a: Size, b: Size) -> Bool { @set.has(a, b) }
+
+pub Plan is Shown {
+  fn text(self) -> Text {
+    var lines: List<Text> = [
+      "Compare {@pair_count.with_noun("pair", "pairs")}, of a budget of {@budget.with_commas()}.",
+    ]
+
+    for at, rule in @rules {
+      lines.push("Rule {at + 1}: {rule}")
+      lines.push("  {@summaries[at]}")
+    }
+
+    found = @known_count - @missed.size
+    lines.push("Finds {found.with_commas()} of {known_matches_text(@known_count)}.")
+    for pair in @missed { lines.push("  misses records {pair}") }
+    lines.join("\n")
+  }
+}
+
+pub RuleSummary is Shown {
+  fn text(self) -> Text {
+    counts = "{@pair_count.with_noun("pair", "pairs")}, with {known_matches_text(@known_found)}"
+    if @blocks_cut == 0 { return counts }
+    "{counts}; {@blocks_cut.with_noun("oversized block", "oversized blocks")} cut in record order"
+  }
+}
+
+fn known_matches_text(count: Int) -> Text { count.with_noun("known match", "known matches") }

@@ -13,6 +13,16 @@ pub data Subdivision { max_block_size: BlockSize, keys: List<Text> = [] }
 
 pub type BlockSize = Size where it >= 2
 
+pub Rule is Shown {
+  fn text(self) -> Text {
+    same = "same {@keys.join(" + ")}"
+    subdivision = @subdivision else return same
+    oversized = "blocks of more than {subdivision.max_block_size.with_commas()}"
+    if subdivision.keys.is_empty() { return "{same}, cutting {oversized}" }
+    "{same}, splitting {oversized} by {subdivision.keys.join(", then ")}"
+  }
+}
+
 internal fn Rule.blocks(self, table: KeyTable) -> Blocks {
   var blocks = Blocks.of_all(table.record_count)
   for name in @keys { blocks = blocks.split(column_named(table, name)) }

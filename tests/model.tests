@@ -71,6 +71,10 @@ pub fn pairs_of(records: [Record], rules: [Rule]) -> List<Pair> {
   pairs
 }
 
+pub fn is_known(known: [Pair], pair: Pair) -> Bool {
+  known.has(pair) or known.has(Pair { first: pair.second, second: pair.first })
+}
+
 // Expects all that the spec promises of a plan, whichever rules it has.
 pub fn expect_sound(plan: Plan, records: [Record], known: [Pair], budget: Size) {
   pairs = plan.pairs().list()
@@ -87,7 +91,7 @@ pub fn expect_sound(plan: Plan, records: [Record], known: [Pair], budget: Size) 
       pair = Pair { first, second }
       expect plan.has_pair(first, second) == pairs.has(pair)
       expect plan.has_pair(second, first) == pairs.has(pair)
-      if known.has(pair) or known.has(Pair { first: second, second: first }) {
+      if is_known(known, pair) {
         known_count += 1
         if not pairs.has(pair) { missed.push(pair) }
       }
@@ -95,4 +99,11 @@ pub fn expect_sound(plan: Plan, records: [Record], known: [Pair], budget: Size) 
   }
 
   expect plan.missed == missed and plan.known_count == known_count
+
+  expect plan.summaries.size == plan.rules.size
+  for at, rule in plan.rules {
+    own = pairs_of(records, [rule])
+    expect plan.summaries[at].pair_count == own.size
+    expect plan.summaries[at].known_found == own.count(pair => is_known(known, pair))
+  }
 }
