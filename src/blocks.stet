@@ -1,6 +1,7 @@
 // Groups records into blocks. Learning a plan does this thousands of times, so all of the blocks
 // share one list, and they're split by a counting sort.
 import ./keys { Column, missing }
+import ./pairs { Pair }
 
 // Disjoint groups of records. Each has at least two, in rising order. `ends` has the position in
 // `members` at which each group ends.
@@ -46,6 +47,31 @@ internal fn Blocks.pair_count(self) -> Int {
 }
 
 internal fn pairs_among(record_count: Size) -> Int { record_count * (record_count - 1) / 2 }
+
+// Returns `wanted` pairs, evenly spaced among all the pairs that share a block, or all of them if
+// there are fewer.
+internal fn Blocks.sample(self, wanted: Size) -> List<Pair> {
+  total = @pair_count()
+  size = min(wanted, total)
+  var sample = List<Pair>(), at = 0, pairs_before = 0
+  for step in 0..size {
+    rank = step * total / size
+    while pairs_before + pairs_among(@block(at).size) <= rank {
+      pairs_before += pairs_among(@block(at).size)
+      at += 1
+    }
+
+    sample.push(nth_pair(@block(at), rank - pairs_before))
+  }
+
+  sample
+}
+
+// The pairs are counted in the order (0, 1), (0, 2), (1, 2), (0, 3) and so on.
+fn nth_pair(block: [Size], n: Int) -> Pair {
+  later = (1 + (1 + 8 * n).isqrt()) / 2
+  Pair { first: block[n - pairs_among(later)], second: block[later] }
+}
 
 // Returns the first record of each record's block. One that's in no block leads itself.
 internal fn Blocks.leaders(self, record_count: Size) -> List<Size> {

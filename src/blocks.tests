@@ -1,4 +1,4 @@
-import ./samples { table_of }
+import ./samples { pairs_of, table_of }
 
 fn lists(blocks: Blocks) -> List<List<Size>> {
   List.filled_by(blocks.count(), at => blocks.block(at).list())
@@ -38,4 +38,11 @@ test "cutting loses no record, and uses the fewest runs that are within the limi
   runs = Blocks.of_all(size).cut(limit)
   expect runs.members == Blocks.of_all(size).members
   expect runs.largest() <= limit and (runs.count() - 1) * limit < size
+}
+
+test "a sample is spread over the blocks, and has every pair if there's room" {
+  blocks = Blocks.of_all(7).split(table_of(["x", "y", "x", "y", "x", "z", "x"]).columns[0])
+  expect blocks.sample(100) == pairs_of([(0, 2), (0, 4), (2, 4), (0, 6), (2, 6), (4, 6), (1, 3)])
+  expect blocks.sample(3) == pairs_of([(0, 2), (2, 4), (2, 6)])
+  expect Blocks.of_all(1).sample(3).is_empty()
 }

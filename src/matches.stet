@@ -1,4 +1,6 @@
 // The caller's known matches.
+import bitset { BitSet }
+import ./blocks { Blocks }
 import ./errors { PlanError }
 import ./pairs { Pair }
 
@@ -18,4 +20,15 @@ internal fn normalize(known: [Pair], record_count: Size) -> List<Pair> {
 
 fn lower_first(pair: Pair) -> Pair {
   Pair { first: min(pair.first, pair.second), second: max(pair.first, pair.second) }
+}
+
+// Returns the positions in `known` of the matches that share a block.
+internal fn found_in(blocks: Blocks, known: [Pair], record_count: Size) -> BitSet {
+  leaders = blocks.leaders(record_count)
+  var found = BitSet.new()
+  for at, pair in known {
+    if leaders[pair.first] == leaders[pair.second] { found.add(at) }
+  }
+
+  found
 }

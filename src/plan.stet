@@ -47,10 +47,9 @@ pub fn Plan.from_rules(table: KeyTable, known: [Pair], budget: Size, rules: [Rul
 }
 
 fn summarize(blocks: Blocks, known: [Pair], record_count: Size) -> RuleSummary {
-  leaders = blocks.leaders(record_count)
   RuleSummary {
     pair_count: blocks.pair_count(),
-    known_found: known.count(pair => leaders[pair.first] == leaders[pair.second]),
+    known_found: matches.found_in(blocks, known, record_count).count(),
     blocks_cut: blocks.cut_count,
   }
 }

@@ -1,5 +1,6 @@
 // Small tables for the other tests.
 import ./keys { KeyTable }
+import ./pairs { Pair }
 
 // Builds a table with a record for each row and a key for each character, named "a", "b" and so on.
 // A "-" is a missing value.
@@ -16,4 +17,8 @@ pub fn table_of(rows: [Str]) -> KeyTable {
 
 fn value_at(row: Str, key: Int) -> Text? {
   if row[key] == '-' { none } else { row[key..key + 1] }
+}
+
+pub fn pairs_of(tuples: [(Size, Size)]) -> List<Pair> {
+  tuples.map(((first, second)) => Pair { first, second })
 }

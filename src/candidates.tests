@@ -1,0 +1,39 @@
+import ./goal { Options }
+import ./samples { pairs_of, table_of }
+
+// Describes each candidate by its rule, its number of pairs and the known matches that it finds.
+fn described(
+  rows: [Str],
+  known: [(Size, Size)],
+  budget: Size,
+  options: Options = Options {},
+) -> List<Text> {
+  table = table_of(rows)
+  known_pairs = pairs_of(known)
+  list(Goal { table, known: known_pairs, budget, options })
+    .map(candidate => "{candidate.rule}: {candidate.pair_count} {candidate.found.list()}")
+}
+
+const grid: List<Str> = ["x1", "x1", "x2", "y1", "y2"]
+
+test "keys are tried alone and together" {
+  expect described(grid, [(0, 1), (3, 4)], 100)
+    == ["same a: 4 [0, 1]", "same b: 4 [0]", "same a + b: 1 [0]"]
+}
+
+test "a rule has no more keys than the caller allows" {
+  expect described(grid, [(0, 1)], 100, Options { max_keys_per_rule: 1 })
+    == ["same a: 4 [0]", "same b: 4 [0]"]
+}
+
+test "keys that cost too much alone are still combined" {
+  expect described(grid, [(0, 1)], 1) == ["same a + b: 1 [0]"]
+}
+
+test "a rule that finds no known match isn't a candidate" {
+  expect described(grid, [(3, 4)], 100) == ["same a: 4 [0]"]
+}
+
+test "a key that changes nothing isn't added to a rule" {
+  expect described(["x1", "x1", "y2"], [(0, 1)], 100) == ["same a: 1 [0]", "same b: 1 [0]"]
+}

@@ -1,0 +1,16 @@
+// What the learner is asked for.
+import ./keys { KeyTable }
+import ./pairs { Pair }
+
+pub type Count = Size where it >= 1
+
+pub data Options {
+  // The most rules that the plan may have.
+  max_rules: Count = 5,
+  // The most keys that a rule may combine. Every such combination is tried, so with many keys this
+  // decides how long learning takes.
+  max_keys_per_rule: Count = 3,
+}
+
+// `known` has been normalized.
+internal data Goal { table: read KeyTable, known: [Pair], budget: Size, options: Options }
