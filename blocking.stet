@@ -3,6 +3,7 @@
 pub module
 
 import ./src/errors
+import ./src/goal
 import ./src/keys
 import ./src/pairs
 import ./src/plan
@@ -15,6 +16,8 @@ pub type Pairs = pairs.Pairs
 pub type Rule = rules.Rule
 pub type Subdivision = rules.Subdivision
 pub type BlockSize = rules.BlockSize
+pub type Options = goal.Options
+pub type Count = goal.Count
 pub type Plan = plan.Plan
 pub type RuleSummary = plan.RuleSummary
 pub type PlanError = errors.PlanError

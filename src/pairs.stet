@@ -40,6 +40,9 @@ internal fn PairSet.add(edit self, blocks: Blocks) {
   @groupings.push(Grouping.new(blocks, @record_count))
 }
 
+// Removes the blocks that were added in this position.
+internal fn PairSet.remove(edit self, at: Size) { @groupings.remove(at) }
+
 internal fn PairSet.has(self, a: Size, b: Size) -> Bool {
   a != b
     and a < @record_count
@@ -53,6 +56,20 @@ internal fn PairSet.count_up_to(self, limit: Size) -> Size? {
   for _ in @pairs() {
     if count == limit { return none }
     count += 1
+  }
+
+  count
+}
+
+// Returns how many pairs these blocks would add, or none as soon as that's more than `limit`.
+internal fn PairSet.count_new(self, blocks: Blocks, limit: Size) -> Size? {
+  var count: Size = 0
+  for at in 0..blocks.count() {
+    block = blocks.block(at)
+    for position, record in block {
+      count += block[..position].count(earlier => not @has(earlier, record))
+      if count > limit { return none }
+    }
   }
 
   count

@@ -1,10 +1,12 @@
 // Some rules, applied to some records.
 import ./blocks { Blocks }
 import ./errors { PlanError }
+import ./goal { Goal, Options }
 import ./keys { KeyTable }
 import ./matches
 import ./pairs { Pair, PairSet, Pairs }
 import ./rules { Rule }
+import ./selection
 
 // A plan keeps what it needs to produce its pairs, so it can outlive the KeyTable.
 pub type Plan {
@@ -27,6 +29,24 @@ pub data RuleSummary {
   known_found: Int,
   // The oversized blocks that were cut into runs, because the rule's keys didn't split them enough.
   blocks_cut: Int,
+}
+
+// Chooses rules that bring together as many of the known matches as it can in at most `budget`
+// pairs, and then as few pairs as it can. If no rule that finds a match fits, the plan has no
+// rules.
+pub fn Plan.learn(
+  table: KeyTable,
+  known: [Pair],
+  budget: Size,
+  options: Options = Options {},
+) -> Plan fails PlanError {
+  if known.is_empty() { fail :no_known_matches }
+
+  known_matches = matches.normalize(known, table.record_count)
+  rules = selection.choose_rules(Goal { table, known: known_matches, budget, options })
+  Plan.from_rules(table, known, budget, rules) catch e {
+    panic("the rules were chosen to fit, but {e}")
+  }
 }
 
 // Makes a plan from the given rules, which may have been written by hand or learned from other

@@ -1,0 +1,112 @@
+// Chooses a few of the candidate rules.
+//
+// This is maximum coverage under a budget, which is NP-hard, so the choice is greedy: each step
+// takes the rule that finds the most new matches for its price. Two things are scarce, the pairs in
+// the budget and the places for rules, and it isn't known beforehand which will run out first. So a
+// rule's price is its new pairs plus a fee for its place, and the search is run with a range of
+// fees.
+import bitset { BitSet }
+import ./blocks { Blocks }
+import ./candidates { Candidate }
+import ./goal { Goal }
+import ./pairs { PairSet }
+import ./rules { Rule }
+
+// Returns rules that make at most the budget's number of pairs between them.
+internal fn choose_rules(goal: Goal) -> List<Rule> {
+  choices = candidates.list(goal)
+  dearest = choices.map(candidate => candidate.pair_count).max() else return []
+
+  // With a fee this high, matches alone decide, so the plan is no worse than the best single rule.
+  var best = choose_greedily(goal, choices, F64(dearest) * F64(goal.known.size + 1))
+  var fee = dearest
+  while fee > 0 {
+    selection = choose_greedily(goal, choices, F64(fee))
+    if selection.rank() < best.rank() { best = selection }
+    fee /= fee_step
+  }
+
+  best.chosen.map(candidate => candidate.rule)
+}
+
+const fee_step = 4
+
+// `set` has the chosen rules' blocks, in the same order, and `pair_count` is its exact size.
+type Selection { chosen: List<read Candidate> = [], set: PairSet, pair_count: Size = 0 }
+
+// Lower is better.
+fn Selection.rank(self) -> (Int, Int, Int) {
+  (-found_by(@chosen).count(), @pair_count, @chosen.size)
+}
+
+fn found_by(chosen: [read Candidate]) -> BitSet {
+  var found = BitSet.new()
+  for candidate in chosen { found.add_all(candidate.found) }
+  found
+}
+
+fn choose_greedily(goal: Goal, choices: [Candidate], fee: F64) -> Selection {
+  from choices
+
+  var selection = Selection { set: PairSet.new(goal.table.record_count) }
+  var untried = List<read Candidate>()
+  for candidate in choices { untried.push(candidate) }
+  while selection.chosen.size < goal.options.max_rules {
+    decreases untried.size
+
+    at = selection.best_next(untried, goal.budget, fee) else break
+    if selection.add_if_affordable(untried.remove(at), goal) { selection.drop_redundant(goal) }
+  }
+
+  selection
+}
+
+// Returns the position of the candidate that's the best value, among those that seem affordable.
+fn Selection.best_next(self, untried: [read Candidate], budget: Size, fee: F64) -> Size? {
+  found = found_by(@chosen)
+  var best: Size? = none, best_value = 0.0
+  for at, candidate in untried {
+    gain = candidate.found.count() - candidate.found.count_shared(found)
+    if gain == 0 { continue }
+
+    cost = @estimate_new_pairs(candidate)
+    value = F64(gain) / (F64(cost) + fee)
+    if cost <= budget - @pair_count and value > best_value { (best, best_value) = (at, value) }
+  }
+
+  best
+}
+
+fn Selection.estimate_new_pairs(self, candidate: Candidate) -> Int {
+  new_in_sample = candidate.sample.count(pair => not @set.has(pair.first, pair.second))
+  candidate.pair_count * new_in_sample / candidate.sample.size
+}
+
+// Estimates only rank the candidates. This counts exactly.
+fn Selection.add_if_affordable(edit self, candidate: read Candidate, goal: Goal) -> Bool {
+  from candidate
+
+  blocks = blocks_of(candidate, goal)
+  new_pairs = @set.count_new(blocks, goal.budget - @pair_count) else return false
+  @chosen.push(candidate)
+  @set.add(blocks)
+  @pair_count += new_pairs
+  true
+}
+
+// Drops each rule whose known matches the others all find, which frees its place and its pairs.
+fn Selection.drop_redundant(edit self, goal: Goal) {
+  for at in reverse 0..@chosen.size {
+    var others = found_by(@chosen[..at])
+    others.add_all(found_by(@chosen[at + 1..]))
+    if not others.has_all(@chosen[at].found) { continue }
+
+    blocks = blocks_of(@chosen.remove(at), goal)
+    @set.remove(at)
+    @pair_count -= @set.count_new(blocks, @pair_count) else panic("its pairs were in the count")
+  }
+}
+
+fn blocks_of(candidate: Candidate, goal: Goal) -> Blocks {
+  candidate.rule.blocks(goal.table) catch _ { panic("a candidate's keys come from the table") }
+}

@@ -1,0 +1,47 @@
+import ./goal { Options }
+import ./samples { pairs_of, table_of }
+
+// Each rule has one key, so that these tests are only about choosing among rules.
+fn chosen(rows: [Str], known: [(Size, Size)], budget: Size, max_rules: Size = 5) -> List<Text> {
+  table = table_of(rows)
+  known_pairs = pairs_of(known)
+  options = Options { max_rules, max_keys_per_rule: 1 }
+  choose_rules(Goal { table, known: known_pairs, budget, options }).map(rule => "{rule}").sorted()
+}
+
+// The key a finds both matches in 6 pairs, while b and c each find one in 1 pair.
+const broad_or_narrow: List<Str> = ["x1-", "x1-", "x-1", "x-1"]
+
+test "several narrow rules are better than a broad one that costs more" {
+  expect chosen(broad_or_narrow, [(0, 1), (2, 3)], 100) == ["same b", "same c"]
+}
+
+test "a broad rule is chosen if there aren't places for the narrow ones" {
+  expect chosen(broad_or_narrow, [(0, 1), (2, 3)], 6, max_rules: 1) == ["same a"]
+  expect chosen(broad_or_narrow, [(0, 1), (2, 3)], 5, max_rules: 1) == ["same b"]
+}
+
+test "a pair that two rules share is paid for once" {
+  rows: List<Str> = ["xx", "xx", "xx", "y-", "y-", "-y", "-y"]
+  expect chosen(rows, [(3, 4), (5, 6)], 5) == ["same a", "same b"]
+  expect chosen(rows, [(3, 4), (5, 6)], 4) == ["same a"]
+}
+
+test "a cheap rule doesn't crowd out a better one that needs the whole budget" {
+  rows: List<Str> = ["x-", "x-", "-y", "-y", "-y"]
+  expect chosen(rows, [(0, 1), (2, 3), (3, 4)], 3) == ["same b"]
+}
+
+test "a rule that a later one makes redundant is dropped, and its pairs are refunded" {
+  table = table_of(["xx", "xx", "-x", "y-", "y-"])
+  known = pairs_of([(0, 1), (1, 2)])
+  goal = Goal { table, known, budget: 100, options: Options { max_keys_per_rule: 1 } }
+  choices = candidates.list(goal)
+  var selection = Selection { set: PairSet.new(5) }
+  for candidate in choices { expect selection.add_if_affordable(candidate, goal) }
+  expect selection.pair_count == 4
+
+  selection.drop_redundant(goal)
+  expect selection.chosen.map(candidate => "{candidate.rule}") == ["same b"]
+  expect selection.pair_count == 3
+}

@@ -1,0 +1,65 @@
+import blocking { Options, Pair, Plan, Rule }
+import ./model { Records }
+
+type Few = Int where 1 <= it <= 3
+
+const every_combination: List<List<Text>> = [
+  ["a"],
+  ["b"],
+  ["c"],
+  ["a", "b"],
+  ["a", "c"],
+  ["b", "c"],
+  ["a", "b", "c"],
+]
+
+fn found_by(records: Records, known: [Pair], rules: [Rule]) -> Int {
+  model.pairs_of(records, rules).count(pair => model.is_known(known, pair))
+}
+
+test "a learned plan is sound, within its limits, and no worse than any one combination of keys" (
+  records: Records,
+  picks: List<(u8, u8)>,
+  budget: u8,
+  max_rules: Few,
+  max_keys_per_rule: Few,
+) {
+  known = model.matches_of(picks, records.size)
+  if known.is_empty() { return }
+
+  plan =
+    Plan.learn(model.table_of(records), known, budget, Options { max_rules, max_keys_per_rule })
+  model.expect_sound(plan, records, known, budget)
+  expect plan.rules.size <= max_rules
+  expect plan.rules.all(rule => rule.keys.size <= max_keys_per_rule)
+
+  found = found_by(records, known, plan.rules)
+  for keys in every_combination {
+    if keys.size <= max_keys_per_rule and model.pairs_of(records, [Rule { keys }]).size <= budget {
+      expect found >= found_by(records, known, [Rule { keys }])
+    }
+  }
+
+  // Every rule earns its place.
+  for at in 0..plan.rules.size {
+    expect found_by(records, known, plan.rules[..at] + plan.rules[at + 1..]) < found
+  }
+}
+
+const first_two: List<Pair> = [Pair { first: 0, second: 1 }]
+
+test "with no budget, every known match is reported as missed" {
+  plan = Plan.learn(model.table_of([[:x, :x, :x], [:x, :x, :x]]), first_two, 0)
+  expect plan.rules.is_empty() and plan.pairs().count() == 0 and plan.missed == first_two
+}
+
+test "records that lack the same keys aren't brought together, even if they're known to match" {
+  plan = Plan.learn(model.table_of([[:absent, :blank, :x], [:absent, :blank, :y]]), first_two, 100)
+  expect plan.pair_count == 0 and plan.missed == first_two
+}
+
+test "learning needs known matches that exist" {
+  table = model.table_of([[:x, :x, :x]])
+  expect Plan.learn(table, [], 100) fails :no_known_matches
+  expect Plan.learn(table, first_two, 100) fails :no_such_record(_)
+}
