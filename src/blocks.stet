@@ -39,6 +39,16 @@ internal fn Blocks.largest(self) -> Size {
   largest
 }
 
+// Returns just the blocks of more than `limit` records.
+internal fn Blocks.larger_than(self, limit: Size) -> Blocks {
+  var large = Blocks {}
+  for at in 0..@count() {
+    if @block(at).size > limit { large.add(@block(at)) }
+  }
+
+  large
+}
+
 // The number of pairs of records that share a block.
 internal fn Blocks.pair_count(self) -> Int {
   var total = 0
