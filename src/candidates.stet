@@ -2,9 +2,11 @@
 import bitset { BitSet }
 import ./blocks { Blocks }
 import ./goal { Goal }
+import ./keys { Column }
 import ./matches
 import ./pairs { Pair }
-import ./rules { Rule }
+import ./rules { BlockSize, Rule, Subdivision }
+import ./splits
 
 // A rule that fits the budget by itself and finds at least one known match.
 internal data Candidate {
@@ -19,11 +21,18 @@ internal data Candidate {
 // This estimates an overlap to within about 3% of the rule's pairs.
 const sample_size = 256
 
+// A block of up to 8 is cheap and may well be all duplicates, so splitting it fits the known
+// matches at the cost of unknown ones. A lower limit is tried only if the one before it is over the
+// budget.
+const lowest_limits: List<BlockSize> = [8, 4, 2]
+
 // Returns the candidates with the simplest first, so that those win ties.
 internal fn list(goal: Goal) -> List<Candidate> {
   var candidates = List<Candidate>()
   add_combinations(goal, [], 0, Blocks.of_all(goal.table.record_count), edit candidates)
-  candidates.sort_by(candidate => candidate.rule.keys.size)
+  candidates.sort_by(
+    candidate => (candidate.rule.subdivision is not none, candidate.rule.keys.size)
+  )
   candidates
 }
 
@@ -43,12 +52,11 @@ fn add_combinations(
     if not keys.is_empty() and narrowed.pair_count() == blocks.pair_count() { continue }
 
     // More keys can't bring a match back.
-    found = matches.found_in(narrowed, goal.known, goal.table.record_count)
-    if found.is_empty() { continue }
+    if matches.found_in(narrowed, goal.known, goal.table.record_count).is_empty() { continue }
 
     combined = keys + [column.name]
-    if narrowed.pair_count() <= goal.budget {
-      candidates.push(Candidate.new(Rule { keys: combined }, narrowed, found))
+    for lowest in lowest_limits {
+      if add_limits(goal, combined, narrowed, lowest, edit candidates) { break }
     }
 
     if combined.size < goal.options.max_keys_per_rule {
@@ -57,6 +65,55 @@ fn add_combinations(
   }
 }
 
-fn Candidate.new(take rule: Rule, blocks: Blocks, take found: BitSet) -> Candidate {
-  Candidate { rule, pair_count: blocks.pair_count(), found, sample: blocks.sample(sample_size) }
+// Adds the rules that have these keys, with ever higher limits on their blocks until one costs too
+// much. A higher limit is only worth offering if it finds a match that the last one didn't. Returns
+// false if even the lowest costs too much.
+fn add_limits(
+  goal: Goal,
+  keys: [Text],
+  blocks: Blocks,
+  lowest: BlockSize,
+  edit candidates: List<Candidate>,
+) -> Bool {
+  limits = limits_to_try(lowest, blocks.largest(), goal.options.max_block_size)
+  order = if limits[0] is some(limit) { splits.choose_order(goal, blocks, limit) } else { [] }
+  var last_found = BitSet.new()
+  for at, limit in limits {
+    (subdivision, parts) = subdivide(blocks, order, limit)
+    pair_count = parts.pair_count()
+    if pair_count > goal.budget { return at > 0 }
+
+    found = matches.found_in(parts, goal.known, goal.table.record_count)
+    if last_found.has_all(found) { continue }
+
+    last_found = found
+    rule = Rule { keys, subdivision }
+    candidates.push(Candidate { rule, pair_count, found, sample: parts.sample(sample_size) })
+  }
+
+  true
+}
+
+// Returns rising limits that each make some block oversized, and last the caller's own.
+fn limits_to_try(lowest: BlockSize, largest_block: Size, ceiling: BlockSize?) -> List<BlockSize?> {
+  var limits = List<BlockSize?>(), limit = lowest
+  while limit < min(largest_block, ceiling else largest_block) {
+    limits.push(limit)
+    limit *= 2
+  }
+
+  limits + [ceiling]
+}
+
+// Applies a limit. The subdivision names only the keys in `order` that it needed.
+fn subdivide(blocks: Blocks, order: [read Column], limit: BlockSize?) -> (Subdivision?, Blocks) {
+  max_block_size = limit else return (none, blocks)
+  var parts = copy blocks, keys = List<Text>()
+  for column in order {
+    if parts.largest() <= max_block_size { break }
+    parts = parts.split(column, max_block_size)
+    keys.push(column.name)
+  }
+
+  (Subdivision { max_block_size, keys }, parts.cut(max_block_size))
 }

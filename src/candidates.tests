@@ -37,3 +37,26 @@ test "a rule that finds no known match isn't a candidate" {
 test "a key that changes nothing isn't added to a rule" {
   expect described(["x1", "x1", "y2"], [(0, 1)], 100) == ["same a: 1 [0]", "same b: 1 [0]"]
 }
+
+// Twelve records with the same a. Key b tells the first six from the last six.
+const crowd: List<Str> = List.filled_by(12, at => if at < 6 { "x1" } else { "x2" })
+
+test "a higher limit is offered only if it finds more" {
+  options = Options { max_keys_per_rule: 1 }
+  expect described(crowd, [(0, 1)], 100, options)
+    == ["same b: 30 [0]", "same a, splitting blocks of more than 8 by b: 30 [0]"]
+
+  expect described(crowd, [(0, 1), (2, 3), (5, 6)], 100, options).has("same a: 66 [0, 1, 2]")
+}
+
+test "the caller's ceiling applies to every rule" {
+  expect described(crowd, [(0, 1)], 100, Options { max_keys_per_rule: 1, max_block_size: 3 }) == [
+    "same a, splitting blocks of more than 3 by b: 12 [0]",
+    "same b, cutting blocks of more than 3: 12 [0]",
+  ]
+}
+
+test "a tight budget lowers the limit" {
+  expect described(["x", "x", "x", "x"], [(0, 1)], 2)
+    == ["same a, cutting blocks of more than 2: 2 [0]"]
+}

@@ -1,6 +1,7 @@
 // What the learner is asked for.
 import ./keys { KeyTable }
 import ./pairs { Pair }
+import ./rules { BlockSize }
 
 pub type Count = Size where it >= 1
 
@@ -10,6 +11,9 @@ pub data Options {
   // The most keys that a rule may combine. Every such combination is tried, so with many keys this
   // decides how long learning takes.
   max_keys_per_rule: Count = 3,
+  // No block may be larger than this. Whether or not it's set, a rule gets a lower limit of its own
+  // if that makes better use of the budget.
+  max_block_size: BlockSize? = none,
 }
 
 // `known` has been normalized.

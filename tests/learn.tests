@@ -46,6 +46,27 @@ test "a learned plan is sound, within its limits, and no worse than any one comb
   }
 }
 
+type SmallLimit = Int where 2 <= it <= 12
+
+test "a learned plan keeps to the caller's ceiling on blocks" (
+  records: Records,
+  picks: List<(u8, u8)>,
+  budget: u8,
+  ceiling: SmallLimit,
+) {
+  known = model.matches_of(picks, records.size)
+  if known.is_empty() { return }
+
+  plan = Plan.learn(model.table_of(records), known, budget, Options { max_block_size: ceiling })
+  model.expect_sound(plan, records, known, budget)
+  for rule in plan.rules {
+    pairs = model.pairs_of(records, [rule])
+    for record in 0..records.size {
+      expect pairs.count(pair => pair.first == record or pair.second == record) < ceiling
+    }
+  }
+}
+
 const first_two: List<Pair> = [Pair { first: 0, second: 1 }]
 
 test "with no budget, every known match is reported as missed" {
