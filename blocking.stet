@@ -14,7 +14,7 @@ pub type DuplicateKey = keys.DuplicateKey
 pub type Pair = pairs.Pair
 pub type Pairs = pairs.Pairs
 pub type Rule = rules.Rule
-pub type Subdivision = rules.Subdivision
+pub type Split = rules.Split
 pub type BlockSize = rules.BlockSize
 pub type Options = goal.Options
 pub type Count = goal.Count

@@ -5,7 +5,7 @@ import ./goal { Goal }
 import ./keys { Column }
 import ./matches
 import ./pairs { Pair }
-import ./rules { BlockSize, Rule, Subdivision }
+import ./rules { BlockSize, Rule, Split }
 import ./splits
 
 // A rule that fits the budget by itself and finds at least one known match.
@@ -30,10 +30,12 @@ const lowest_limits: List<BlockSize> = [8, 4, 2]
 internal fn list(goal: Goal) -> List<Candidate> {
   var candidates = List<Candidate>()
   add_combinations(goal, [], 0, Blocks.of_all(goal.table.record_count), edit candidates)
-  candidates.sort_by(
-    candidate => (candidate.rule.subdivision is not none, candidate.rule.keys.size)
-  )
+  candidates.sort_by(candidate => complexity(candidate.rule))
   candidates
+}
+
+fn complexity(rule: Rule) -> (Bool, Bool, Int) {
+  (rule.max_block_size is not none, rule.split is not none, rule.keys.size)
 }
 
 // Adds the rules that combine `keys`, which made `blocks`, with columns from `first_column` on.
@@ -79,7 +81,7 @@ fn add_limits(
   order = if limits[0] is some(limit) { splits.choose_order(goal, blocks, limit) } else { [] }
   var last_found = BitSet.new()
   for at, limit in limits {
-    (subdivision, parts) = subdivide(blocks, order, limit)
+    (rule, parts) = subdivide(goal, keys, blocks, order, limit)
     pair_count = parts.pair_count()
     if pair_count > goal.budget { return at > 0 }
 
@@ -87,7 +89,6 @@ fn add_limits(
     if last_found.has_all(found) { continue }
 
     last_found = found
-    rule = Rule { keys, subdivision }
     candidates.push(Candidate { rule, pair_count, found, sample: parts.sample(sample_size) })
   }
 
@@ -105,15 +106,28 @@ fn limits_to_try(lowest: BlockSize, largest_block: Size, ceiling: BlockSize?) ->
   limits + [ceiling]
 }
 
-// Applies a limit. The subdivision names only the keys in `order` that it needed.
-fn subdivide(blocks: Blocks, order: [read Column], limit: BlockSize?) -> (Subdivision?, Blocks) {
-  max_block_size = limit else return (none, blocks)
-  var parts = copy blocks, keys = List<Text>()
+// Returns a rule that brings the blocks of `keys` within a limit, and the blocks that it makes. The
+// rule has only the steps that were needed, apart from the caller's ceiling.
+fn subdivide(
+  goal: Goal,
+  keys: [Text],
+  blocks: Blocks,
+  order: [read Column],
+  limit: BlockSize?,
+) -> (Rule, Blocks) {
+  var rule = Rule { keys, max_block_size: goal.options.max_block_size }
+  above = limit else return (rule, blocks)
+
+  var parts = copy blocks, split_keys = List<Text>()
   for column in order {
-    if parts.largest() <= max_block_size { break }
-    parts = parts.split(column, max_block_size)
-    keys.push(column.name)
+    if parts.largest() <= above { break }
+    parts = parts.split(column, above)
+    split_keys.push(column.name)
   }
 
-  (Subdivision { max_block_size, keys }, parts.cut(max_block_size))
+  if not split_keys.is_empty() { rule.split = Split { above, keys: split_keys } }
+  if parts.largest() <= above { return (rule, parts) }
+
+  rule.max_block_size = above
+  (rule, parts.cut(above))
 }

@@ -51,8 +51,8 @@ test "a higher limit is offered only if it finds more" {
 
 test "the caller's ceiling applies to every rule" {
   expect described(crowd, [(0, 1)], 100, Options { max_keys_per_rule: 1, max_block_size: 3 }) == [
-    "same a, splitting blocks of more than 3 by b: 12 [0]",
     "same b, cutting blocks of more than 3: 12 [0]",
+    "same a, splitting blocks of more than 3 by b, cutting blocks of more than 3: 12 [0]",
   ]
 }
 

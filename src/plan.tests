@@ -1,4 +1,4 @@
-import ./rules { Subdivision }
+import ./rules { Split }
 import ./samples { table_of }
 
 test "a plan reads as its rules, what they cost and what they miss" {
@@ -6,15 +6,15 @@ test "a plan reads as its rules, what they cost and what they miss" {
   known = [Pair { first: 0, second: 1 }, Pair { first: 4, second: 5 }, Pair { first: 6, second: 0 }]
   plan = Plan.from_rules(table, known, 1000, [
     Rule { keys: ["a", "b"] },
-    Rule { keys: ["a"], subdivision: Subdivision { max_block_size: 2, keys: ["b", "c"] } },
-    Rule { keys: ["c"], subdivision: Subdivision { max_block_size: 4 } },
+    Rule { keys: ["a"], split: Split { above: 2, keys: ["b", "c"] }, max_block_size: 2 },
+    Rule { keys: ["c"], max_block_size: 4 },
   ])
 
   expect "{plan}" == """
     Compare 7 pairs, of a budget of 1,000.
     Rule 1: same a + b
       6 pairs, with 1 known match
-    Rule 2: same a, splitting blocks of more than 2 by b, then c
+    Rule 2: same a, splitting blocks of more than 2 by b, then c, cutting blocks of more than 2
       3 pairs, with 2 known matches; 1 oversized block cut in record order
     Rule 3: same c, cutting blocks of more than 4
       7 pairs, with 2 known matches

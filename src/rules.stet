@@ -3,36 +3,42 @@ import ./blocks { Blocks }
 import ./errors { PlanError }
 import ./keys { Column, KeyTable }
 
-// Records that have all of these keys, and agree on each, form a block.
-pub data Rule { keys: List<Text>, subdivision: Subdivision? = none } where keys.size > 0
+// Records that have all of `keys`, and agree on each, form a block. Then `split` subdivides the
+// large blocks. Last, any block of more than `max_block_size` records is cut into even runs, in
+// record order.
+pub data Rule { keys: List<Text>, split: Split? = none, max_block_size: BlockSize? = none }
+  where keys.size > 0
 
-// A block of more than `max_block_size` records is split by the first of these keys, any part
-// that's still too large by the second, and so on. A record that lacks the key that splits its
-// block drops out. What's too large after the last key is cut into even runs, in record order.
-pub data Subdivision { max_block_size: BlockSize, keys: List<Text> = [] }
+// A block of more than `above` records is split by the first of these keys, any part that's still
+// that large by the second, and so on. A record that lacks the key that splits its block drops out.
+pub data Split { above: BlockSize, keys: List<Text> } where keys.size > 0
 
 pub type BlockSize = Size where it >= 2
 
 pub Rule is Shown {
   fn text(self) -> Text {
-    same = "same {@keys.join(" + ")}"
-    subdivision = @subdivision else return same
-    oversized = "blocks of more than {subdivision.max_block_size.with_commas()}"
-    if subdivision.keys.is_empty() { return "{same}, cutting {oversized}" }
-    "{same}, splitting {oversized} by {subdivision.keys.join(", then ")}"
+    var text = "same {@keys.join(" + ")}"
+    if @split is some(split) {
+      text.add(", splitting {blocks_above(split.above)} by {split.keys.join(", then ")}")
+    }
+
+    if @max_block_size is some(limit) { text.add(", cutting {blocks_above(limit)}") }
+    text
   }
 }
+
+fn blocks_above(limit: BlockSize) -> Text { "blocks of more than {limit.with_commas()}" }
 
 internal fn Rule.blocks(self, table: KeyTable) -> Blocks {
   var blocks = Blocks.of_all(table.record_count)
   for name in @keys { blocks = blocks.split(column_named(table, name)) }
-
-  subdivision = @subdivision else return blocks
-  for name in subdivision.keys {
-    blocks = blocks.split(column_named(table, name), subdivision.max_block_size)
+  if @split is some(split) {
+    for name in split.keys {
+      blocks = blocks.split(column_named(table, name), split.above)
+    }
   }
 
-  blocks.cut(subdivision.max_block_size)
+  if @max_block_size is some(limit) { blocks.cut(limit) } else { blocks }
 }
 
 fn column_named(table: KeyTable, name: Str) -> read Column {

@@ -1,20 +1,24 @@
-import blocking { Pair, Plan, Rule, Subdivision }
+import blocking { Pair, Plan, Rule, Split }
 import ./model { Key, Record, Records }
 
 type SmallLimit = Int where 2 <= it <= 5
-data RuleSketch { first: Key, second: Key?, limit: SmallLimit?, split_keys: List<Key> }
+
+data RuleSketch {
+  first: Key,
+  second: Key?,
+  above: SmallLimit,
+  split_keys: List<Key>,
+  max_block_size: SmallLimit?,
+}
 
 fn rule_of(sketch: RuleSketch) -> Rule {
-  var keys: List<Text> = [sketch.first.name]
-  if sketch.second is some(second) { keys.push(second.name) }
-  limit = sketch.limit else return Rule { keys }
-  Rule {
-    keys,
-    subdivision: Subdivision {
-      max_block_size: limit,
-      keys: sketch.split_keys.map(key => key.name),
-    },
+  var rule = Rule { keys: [sketch.first.name], max_block_size: sketch.max_block_size }
+  if sketch.second is some(second) { rule.keys.push(second.name) }
+  if not sketch.split_keys.is_empty() {
+    rule.split = Split { above: sketch.above, keys: sketch.split_keys.map(key => key.name) }
   }
+
+  rule
 }
 
 test "a plan gives just the pairs that its rules describe, if they fit the budget" (
@@ -59,7 +63,7 @@ test "an oversized block is split key by key, and what's left is cut" {
     [:y, :z, :y],
   ]
 
-  rule = Rule { keys: ["a"], subdivision: Subdivision { max_block_size: 2, keys: ["b", "c"] } }
+  rule = Rule { keys: ["a"], split: Split { above: 2, keys: ["b", "c"] }, max_block_size: 2 }
   plan = Plan.from_rules(model.table_of(records), [], 100, [rule])
   expect plan.pairs().map(pair => (pair.first, pair.second))
     == [(0, 1), (2, 4), (5, 6), (7, 8), (11, 12)]
@@ -80,10 +84,8 @@ test "a known match has to name two records that exist" {
 }
 
 test "a rule has to name keys that exist, even if no block needs splitting" {
-  rule = each(
-    Rule { keys: ["a", "d"] },
-    Rule { keys: ["a"], subdivision: Subdivision { max_block_size: 9, keys: ["d"] } },
-  )
+  rule =
+    each(Rule { keys: ["a", "d"] }, Rule { keys: ["a"], split: Split { above: 9, keys: ["d"] } })
 
   expect Plan.from_rules(model.table_of([]), [], 0, [rule]) fails :no_such_key("d")
 }

@@ -42,15 +42,17 @@ fn agree(one: Record, other: Record, name: Str) -> Bool {
 fn block_of(records: [Record], rule: Rule, record: Size) -> List<Size> {
   var block = List<Size>.filled_by(records.size, other => other)
   block.retain(other => rule.keys.all(name => agree(records[record], records[other], name)))
-  subdivision = rule.subdivision else return block
-  for name in subdivision.keys {
-    if block.size > subdivision.max_block_size {
-      block.retain(other => agree(records[record], records[other], name))
+  if rule.split is some(split) {
+    for name in split.keys {
+      if block.size > split.above {
+        block.retain(other => agree(records[record], records[other], name))
+      }
     }
   }
 
+  limit = rule.max_block_size else return block
   var runs = 1
-  while runs * subdivision.max_block_size < block.size { runs += 1 }
+  while runs * limit < block.size { runs += 1 }
   for run in 0..runs {
     part = block[run * block.size / runs..(run + 1) * block.size / runs]
     if part.has(record) { return part }
