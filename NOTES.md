@@ -1,8 +1,8 @@
 # Notes
 
 ## Open questions about the spec
-- **How large is an oversized block?** The spec doesn't say. Each rule gets the limit that makes the best use of the budget, and the caller may set a ceiling on it.
-- **What if no key can subdivide an oversized block,** as when thousands of records are identical? It's cut into even runs, in record order, and the plan says so. Keeping it whole could cost more than the budget, and dropping it would lose the most obvious duplicates.
+- **How large is an oversized block?** The spec doesn't say. Each rule gets the size that makes the best use of the budget, and the caller may set a ceiling.
+- **What if no key can subdivide an oversized block,** as when thousands of records are identical? It stays whole if the rest of the budget and the ceiling allow. Otherwise it's cut into even runs, in record order, and the plan says so. Dropping it would lose the most obvious duplicates.
 - **What about a record that lacks the key that subdivides its block?** It leaves that block, since missing keys never form a block. Another rule may still pair it.
 
 ## Rules that must always hold

@@ -18,6 +18,10 @@ internal data Candidate {
   sample: List<Pair>,
 }
 
+internal fn Candidate.new(take rule: Rule, blocks: Blocks, take found: BitSet) -> Candidate {
+  Candidate { rule, pair_count: blocks.pair_count(), found, sample: blocks.sample(sample_size) }
+}
+
 // This estimates an overlap to within about 3% of the rule's pairs.
 const sample_size = 256
 
@@ -82,14 +86,13 @@ fn add_limits(
   var last_found = BitSet.new()
   for at, limit in limits {
     (rule, parts) = subdivide(goal, keys, blocks, order, limit)
-    pair_count = parts.pair_count()
-    if pair_count > goal.budget { return at > 0 }
+    if parts.pair_count() > goal.budget { return at > 0 }
 
     found = matches.found_in(parts, goal.known, goal.table.record_count)
     if last_found.has_all(found) { continue }
 
     last_found = found
-    candidates.push(Candidate { rule, pair_count, found, sample: parts.sample(sample_size) })
+    candidates.push(Candidate.new(rule, parts, found))
   }
 
   true

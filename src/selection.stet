@@ -9,8 +9,9 @@ import bitset { BitSet }
 import ./blocks { Blocks }
 import ./candidates { Candidate }
 import ./goal { Goal }
+import ./matches
 import ./pairs { PairSet }
-import ./rules { Rule }
+import ./rules { BlockSize, Rule }
 
 // Returns rules that make at most the budget's number of pairs between them.
 internal fn choose_rules(goal: Goal) -> List<Rule> {
@@ -26,28 +27,27 @@ internal fn choose_rules(goal: Goal) -> List<Rule> {
     fee /= fee_step
   }
 
+  best.loosen_cuts(goal)
   best.chosen.map(candidate => candidate.rule)
 }
 
 const fee_step = 4
 
 // `set` has the chosen rules' blocks, in the same order, and `pair_count` is its exact size.
-type Selection { chosen: List<read Candidate> = [], set: PairSet, pair_count: Size = 0 }
+type Selection { chosen: List<Candidate> = [], set: PairSet, pair_count: Size = 0 }
 
 // Lower is better.
 fn Selection.rank(self) -> (Int, Int, Int) {
   (-found_by(@chosen).count(), @pair_count, @chosen.size)
 }
 
-fn found_by(chosen: [read Candidate]) -> BitSet {
+fn found_by(chosen: [Candidate]) -> BitSet {
   var found = BitSet.new()
   for candidate in chosen { found.add_all(candidate.found) }
   found
 }
 
 fn choose_greedily(goal: Goal, choices: [Candidate], fee: F64) -> Selection {
-  from choices
-
   var selection = Selection { set: PairSet.new(goal.table.record_count) }
   var untried = List<read Candidate>()
   for candidate in choices { untried.push(candidate) }
@@ -83,10 +83,8 @@ fn Selection.estimate_new_pairs(self, candidate: Candidate) -> Int {
 }
 
 // Estimates only rank the candidates. This counts exactly.
-fn Selection.add_if_affordable(edit self, candidate: read Candidate, goal: Goal) -> Bool {
-  from candidate
-
-  blocks = blocks_of(candidate, goal)
+fn Selection.add_if_affordable(edit self, candidate: Candidate, goal: Goal) -> Bool {
+  blocks = blocks_of(candidate.rule, goal)
   new_pairs = @set.count_new(blocks, goal.budget - @pair_count) else return false
   @chosen.push(candidate)
   @set.add(blocks)
@@ -99,14 +97,65 @@ fn Selection.drop_redundant(edit self, goal: Goal) {
   for at in reverse 0..@chosen.size {
     var others = found_by(@chosen[..at])
     others.add_all(found_by(@chosen[at + 1..]))
-    if not others.has_all(@chosen[at].found) { continue }
-
-    blocks = blocks_of(@chosen.remove(at), goal)
-    @set.remove(at)
-    @pair_count -= @set.count_new(blocks, @pair_count) else panic("its pairs were in the count")
+    if others.has_all(@chosen[at].found) { _ = @remove(at, goal) }
   }
 }
 
-fn blocks_of(candidate: Candidate, goal: Goal) -> Blocks {
-  candidate.rule.blocks(goal.table) catch _ { panic("a candidate's keys come from the table") }
+fn Selection.remove(edit self, at: Size, goal: Goal) -> Candidate {
+  candidate = @chosen.remove(at)
+  @set.remove(at)
+  blocks = blocks_of(candidate.rule, goal)
+  @pair_count -= @set.count_new(blocks, @pair_count) else panic("its pairs were in the count")
+  candidate
+}
+
+// Spends what's left of the budget on keeping blocks whole that would be cut. Their records agree
+// on every key that was tried, so they're likely duplicates even if no known match is among them.
+fn Selection.loosen_cuts(edit self, goal: Goal) {
+  // Each rule is taken from the front and put back at the end, so they keep their order.
+  for _ in 0..@chosen.size {
+    original = @remove(0, goal)
+    if not @add_looser(original, goal) and not @add_if_affordable(original, goal) {
+      panic("the rule fitted before it was taken out")
+    }
+  }
+
+  @drop_redundant(goal)
+}
+
+// Adds a version of a rule that cuts fewer blocks and loses no known match, if one is affordable.
+fn Selection.add_looser(edit self, original: Candidate, goal: Goal) -> Bool {
+  current = original.rule.max_block_size else return false
+  uncut = blocks_of(Rule { ..original.rule, max_block_size: none }, goal)
+  for limit in looser_limits(uncut, current, goal.options.max_block_size) {
+    rule = Rule { ..original.rule, max_block_size: limit }
+    blocks = blocks_of(rule, goal)
+    found = matches.found_in(blocks, goal.known, goal.table.record_count)
+    if found.has_all(original.found)
+        and @add_if_affordable(Candidate.new(rule, blocks, found), goal) {
+      return true
+    }
+  }
+
+  false
+}
+
+// Returns falling limits that each keep some block whole that `current` cuts. Each is at most half
+// of the one before, so that there are few to try.
+fn looser_limits(uncut: Blocks, current: BlockSize, ceiling: BlockSize?) -> List<BlockSize?> {
+  oversized = uncut.larger_than(current)
+  sizes = List.filled_by(oversized.count(), at => oversized.block(at).size).sorted()
+  largest = sizes.last() else return []
+  var limits = List<BlockSize?>(), highest: Size = ceiling else largest
+  for size in reverse sizes {
+    if size > highest { continue }
+    limits.push(if size == largest { ceiling } else { size })
+    highest = size / 2
+  }
+
+  limits
+}
+
+fn blocks_of(rule: Rule, goal: Goal) -> Blocks {
+  rule.blocks(goal.table) catch _ { panic("a candidate's keys come from the table") }
 }

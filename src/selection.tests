@@ -45,3 +45,21 @@ test "a rule that a later one makes redundant is dropped, and its pairs are refu
   expect selection.chosen.map(candidate => "{candidate.rule}") == ["same b"]
   expect selection.pair_count == 3
 }
+
+// A known pair, 20 identical records and 100 others that are identical too.
+const clusters: List<Str> =
+  List.filled_by(122, at => if at < 2 { "x" } else if at < 22 { "y" } else { "z" })
+
+test "identical records are cut apart only as far as the budget makes it necessary" {
+  expect chosen(clusters, [(0, 1)], 1 + 190 + 4950) == ["same a"]
+  expect chosen(clusters, [(0, 1)], 1 + 190 + 4949) == ["same a, cutting blocks of more than 20"]
+  expect chosen(clusters, [(0, 1)], 500) == ["same a, cutting blocks of more than 8"]
+}
+
+test "loosening stays under the caller's ceiling" {
+  uncut = Blocks.of_all(122).split(table_of(clusters).columns[0])
+  expect looser_limits(uncut, 8, none) == [none, 20]
+  expect looser_limits(uncut, 8, 150) == [150, 20]
+  expect looser_limits(uncut, 8, 99) == [20]
+  expect looser_limits(uncut, 8, 19).is_empty()
+}
