@@ -38,8 +38,9 @@ internal fn list(goal: Goal) -> List<Candidate> {
   candidates
 }
 
-fn complexity(rule: Rule) -> (Bool, Bool, Int) {
-  (rule.max_block_size is not none, rule.split is not none, rule.keys.size)
+fn complexity(rule: Rule) -> (Bool, Int, Int) {
+  split_count = rule.split?.keys.size else 0
+  (rule.max_block_size is not none, rule.keys.size + split_count, split_count)
 }
 
 // Adds the rules that combine `keys`, which made `blocks`, with columns from `first_column` on.

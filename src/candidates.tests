@@ -60,3 +60,10 @@ test "a tight budget lowers the limit" {
   expect described(["x", "x", "x", "x"], [(0, 1)], 2)
     == ["same a, cutting blocks of more than 2: 2 [0]"]
 }
+
+test "a rule that names fewer keys is the simpler one" {
+  split_once = Rule { keys: ["a", "b"], split: Split { above: 8, keys: ["c"] } }
+  split_thrice = Rule { keys: ["a"], split: Split { above: 8, keys: ["b", "c", "d"] } }
+  expect complexity(Rule { keys: ["a", "b", "c"] }) < complexity(split_once)
+  expect complexity(split_once) < complexity(split_thrice)
+}
