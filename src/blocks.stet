@@ -85,6 +85,8 @@ fn nth_pair(block: [Size], n: Int) -> Pair {
 
 // Returns the first record of each record's block. One that's in no block leads itself.
 internal fn Blocks.leaders(self, record_count: Size) -> List<Size> {
+  claim result.size == record_count
+
   var leaders = List<Size>.filled_by(record_count, record => record)
   for at in 0..@count() {
     block = @block(at)

@@ -51,6 +51,8 @@ fn add_combinations(
   blocks: Blocks,
   edit candidates: List<Candidate>,
 ) {
+  decreases goal.table.columns.size - first_column
+
   for at in first_column..goal.table.columns.size {
     column = goal.table.columns[at]
     narrowed = blocks.split(column)
@@ -67,6 +69,7 @@ fn add_combinations(
     }
 
     if combined.size < goal.options.max_keys_per_rule {
+      // allow(deep-input): it goes one level deep for each key in a rule.
       add_combinations(goal, combined, at + 1, narrowed, edit candidates)
     }
   }

@@ -18,12 +18,32 @@ internal type Grouping {
   // The next record in each record's block, or the number of records if there's none.
   successors: List<Size>,
 }
+  claim @successors.size == @leaders.size
+  claim every record, successor in @successors { is_next(@leaders, record, record, successor) }
+
+// Whether `next` is the first record after `after` that's in `record`'s block, or else the number
+// of records.
+spec fn is_next(leaders: [Size], record: Int, after: Int, next: Int) -> Bool {
+  0 <= record <= after < next <= leaders.size
+    and (next == leaders.size or leaders[next] == leaders[record])
+    and every other in after + 1..next { leaders[other] != leaders[record] }
+}
 
 internal fn Grouping.new(blocks: Blocks, record_count: Size) -> Grouping {
+  claim result.leaders.size == record_count
+
   leaders = blocks.leaders(record_count)
   var successors = List.filled(record_count, record_count)
   var earliest = List.filled(record_count, record_count)
   for record in reverse 0..record_count {
+    invariant successors.size == record_count and earliest.size == record_count
+    invariant every done in record..record_count { is_next(leaders, done, done, successors[done]) }
+    invariant every leader, next in earliest {
+      record <= next <= record_count
+        and (next == record_count or leaders[next] == leader)
+        and every other in record..next { leaders[other] != leader }
+    }
+
     successors[record] = earliest[leaders[record]]
     earliest[leaders[record]] = record
   }
@@ -32,7 +52,8 @@ internal fn Grouping.new(blocks: Blocks, record_count: Size) -> Grouping {
 }
 
 // Every pair of records that shares a block in at least one of the groupings.
-internal type PairSet { record_count: Size, groupings: List<Grouping> }
+internal type PairSet { internal readonly record_count: Size, groupings: List<Grouping> }
+  claim every grouping in @groupings { grouping.leaders.size == @record_count }
 
 internal fn PairSet.new(record_count: Size) -> PairSet { PairSet { record_count, groupings: [] } }
 
@@ -44,16 +65,95 @@ internal fn PairSet.add(edit self, blocks: Blocks) {
 internal fn PairSet.remove(edit self, at: Size) { @groupings.remove(at) }
 
 internal fn PairSet.has(self, a: Size, b: Size) -> Bool {
+  claim result == @joins(a, b)
+
   a != b
     and a < @record_count
     and b < @record_count
     and @groupings.any(grouping => grouping.leaders[a] == grouping.leaders[b])
 }
 
+internal spec fn PairSet.joins(self, a: Int, b: Int) -> Bool {
+  a != b
+    and 0 <= a < @record_count
+    and 0 <= b < @record_count
+    and any grouping in @groupings { grouping.leaders[a] == grouping.leaders[b] }
+}
+
+// All of the set's pairs, in order.
+internal spec fn PairSet.list(self) -> [Pair] { @list_from(0, 1) }
+
+// The set's pairs from (first, second) on, as found by trying every two records.
+spec fn PairSet.list_from(self, first: Int, second: Int) -> [Pair] {
+  decreases (@record_count - first, @record_count - second)
+
+  if first >= @record_count { return [] }
+  if second >= @record_count { return @list_from(first + 1, first + 2) }
+  rest = @list_from(first, second + 1)
+  if @joins(first, second) { [Pair { first, second }] + rest } else { rest }
+}
+
+// The list has just the pairs that the set joins, each with its lower record first, in strictly
+// rising order.
+internal proof fn list_is_exact(set: PairSet) {
+  claim every pair: Pair {
+    set.list().has(pair) == (pair.first < pair.second and set.joins(pair.first, pair.second))
+  }
+
+  claim is_rising(set.list())
+
+  list_from_is_exact(set, 0, 1)
+}
+
+pub spec fn is_rising(pairs: [Pair]) -> Bool {
+  every later, b in pairs {
+    every a in pairs[..later] {
+      a.first < b.first or (a.first == b.first and a.second < b.second)
+    }
+  }
+}
+
+proof fn list_from_is_exact(set: PairSet, first: Int, second: Int) {
+  require 0 <= first < second
+  claim every pair: Pair {
+    set.list_from(first, second).has(pair)
+      == (pair.first < pair.second
+        and set.joins(pair.first, pair.second)
+        and (first < pair.first or (first == pair.first and second <= pair.second)))
+  }
+
+  claim is_rising(set.list_from(first, second))
+  decreases (set.record_count - first, set.record_count - second)
+
+  if first >= set.record_count { return }
+  if second >= set.record_count {
+    list_from_is_exact(set, first + 1, first + 2)
+  } else {
+    list_from_is_exact(set, first, second + 1)
+  }
+}
+
+proof fn skips_strangers(set: PairSet, first: Int, start: Int, end: Int) {
+  require first < set.record_count, start <= end <= set.record_count
+  require every other in start..end { not set.joins(first, other) }
+  claim set.list_from(first, start) == set.list_from(first, end)
+  decreases end - start
+
+  if start < end { skips_strangers(set, first, start + 1, end) }
+}
+
 // Returns the number of pairs, or gives up with none as soon as there are more than `limit`.
 internal fn PairSet.count_up_to(self, limit: Size) -> Size? {
+  claim if result is some(count) {
+    count == @list().size and count <= limit
+  } else {
+    @list().size > limit
+  }
+
   var count: Size = 0
   for _ in @pairs() {
+    invariant count <= limit and count + _rest.remaining().size == @list().size
+
     if count == limit { return none }
     count += 1
   }
@@ -82,27 +182,84 @@ pub type Pairs {
   // For each grouping, the next record to pair with `first`, or the number of records if there's
   // none.
   partners: List<Size>,
+  // The last record that was paired with `first`, or `first` itself.
+  passed: ProofOnly<Int>,
 }
+  claim @partners.size == @set.groupings.size
+  claim @first < @set.record_count or @set.record_count == 0
+  claim if @set.record_count > 0 { @first <= @passed < @set.record_count }
+  claim if @set.record_count > 0 {
+    every at, grouping in @set.groupings {
+      is_next(grouping.leaders, @first, @passed, @partners[at])
+    }
+  }
+
+// The pairs that are still to come.
+pub spec fn Pairs.remaining(self) -> [Pair] { @set.list_from(@first, @passed + 1) }
 
 internal fn PairSet.pairs(self) -> Pairs {
+  claim result.remaining() == @list()
+
   partners = @groupings.map(grouping => grouping.successors.first() else @record_count)
-  Pairs { set: self, first: 0, partners }
+  Pairs { set: self, first: 0, partners, passed: proof_only(0) }
 }
 
 pub Pairs is Iterator {
   fn next(edit self) -> Pair? {
+    claim if result is some(pair) {
+      (old self).remaining() == [pair] + @remaining()
+    } else {
+      (old self).remaining().is_empty() and @remaining().is_empty()
+    }
+
     loop {
-      if @partners.min() is some(second) and second < @set.record_count {
-        for at, grouping in @set.groupings {
-          if @partners[at] == second { @partners[at] = grouping.successors[second] }
-        }
+      invariant @remaining() == (old self).remaining()
+      decreases @set.record_count - @first
 
-        return Pair { first: @first, second }
-      }
-
+      if @next_partner() is some(second) { return Pair { first: @first, second } }
       if @first + 1 >= @set.record_count { return none }
-      @first += 1
-      for at, grouping in @set.groupings { @partners[at] = grouping.successors[@first] }
+      @move_to(@first + 1)
     }
   }
+}
+
+// Returns the next record to pair with `first`, and moves every grouping that has it past it.
+fn Pairs.next_partner(edit self) -> Size? {
+  claim @first == old @first and identical(@set, old @set)
+  claim if result is some(second) {
+    (old self).remaining() == [Pair { first: @first, second }] + @remaining()
+  } else {
+    identical(self, old self) and @remaining() == @set.list_from(@first + 1, @first + 2)
+  }
+
+  second = @partners.min() else @set.record_count
+  prove if @set.record_count > 0 { @remaining() == @set.list_from(@first, second) } by {
+    skips_strangers(@set, @first, @passed + 1, second)
+  }
+
+  if second >= @set.record_count { return none }
+  prove @set.joins(@first, second)
+  spec before = @partners
+  for at, grouping in @set.groupings {
+    invariant @partners.size == before.size
+    invariant every done in 0..at {
+      is_next(@set.groupings[done].leaders, @first, second, @partners[done])
+    }
+
+    invariant every later in at..before.size { @partners[later] == before[later] }
+
+    if @partners[at] == second { @partners[at] = grouping.successors[second] }
+  }
+
+  @passed = proof_only(second)
+  second
+}
+
+fn Pairs.move_to(edit self, first: Size) {
+  require first < @set.record_count
+  claim @first == first and @passed == first and identical(@set, old @set)
+
+  for at, grouping in @set.groupings { @partners[at] = grouping.successors[first] }
+  @first = first
+  @passed = proof_only(first)
 }
