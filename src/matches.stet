@@ -2,11 +2,19 @@
 import bitset { BitSet }
 import ./blocks { Blocks }
 import ./errors { PlanError }
-import ./pairs { Pair }
+import ./pairs { Pair, is_rising }
 
 // Returns the matches in the order that candidate pairs come in, each once and with its lower
 // record first.
 internal fn normalize(known: [Pair], record_count: Size) -> List<Pair> {
+  claim fails == known.any(pair => is_invalid(pair, record_count))
+
+  claim if succeeds {
+    every pair: Pair { result.has(pair) == is_known(known, pair) }
+  }
+
+  claim if succeeds { is_rising(result) }
+
   for pair in known {
     if max(pair.first, pair.second) >= record_count { fail PlanError.no_such_record(pair) }
     if pair.first == pair.second { fail PlanError.self_match(pair.first) }
@@ -16,6 +24,16 @@ internal fn normalize(known: [Pair], record_count: Size) -> List<Pair> {
   matches.sort_by(pair => (pair.first, pair.second))
   matches.dedup()
   matches
+}
+
+// Whether this pair has its lower record first, and is one of the matches, either way round.
+pub spec fn is_known(known: [Pair], pair: Pair) -> Bool {
+  pair.first < pair.second
+    and (known.has(pair) or known.has(Pair { first: pair.second, second: pair.first }))
+}
+
+pub spec fn is_invalid(pair: Pair, record_count: Int) -> Bool {
+  pair.first == pair.second or pair.first >= record_count or pair.second >= record_count
 }
 
 fn lower_first(pair: Pair) -> Pair {

@@ -4,7 +4,7 @@ import ./errors { PlanError }
 import ./goal { Goal, Options }
 import ./keys { KeyTable }
 import ./matches
-import ./pairs { Pair, PairSet, Pairs }
+import ./pairs { Pair, PairSet, Pairs, is_rising, list_is_exact }
 import ./rules { Rule }
 import ./selection
 
@@ -21,6 +21,15 @@ pub type Plan {
   // The known matches that `pairs` leaves out, in order, each with its lower record first.
   pub readonly missed: List<Pair>,
   set: PairSet,
+}
+  claim @pair_count == @set.list().size and @pair_count <= @budget
+  claim is_rising(@missed)
+
+// Whether `missed` has just those of the known matches that `pairs` doesn't give.
+pub spec fn Plan.reports_misses_of(self, known: [Pair]) -> Bool {
+  every pair: Pair {
+    @missed.has(pair) == (matches.is_known(known, pair) and not @set.list().has(pair))
+  }
 }
 
 // What a rule does by itself. Rules overlap, so these can add up to more than the plan's totals.
@@ -40,6 +49,10 @@ pub fn Plan.learn(
   budget: Size,
   options: Options = Options {},
 ) -> Plan fails PlanError {
+  claim if succeeds { result.budget == budget and result.reports_misses_of(known) }
+  claim fails
+    == (known.is_empty() or known.any(pair => matches.is_invalid(pair, table.record_count)))
+
   if known.is_empty() { fail :no_known_matches }
 
   known_matches = matches.normalize(known, table.record_count)
@@ -53,6 +66,8 @@ pub fn Plan.learn(
 // records. It fails if they make more than `budget` pairs. `known` may be empty.
 pub fn Plan.from_rules(table: KeyTable, known: [Pair], budget: Size, rules: [Rule]) -> Plan
     fails PlanError {
+  claim if succeeds { result.budget == budget and result.reports_misses_of(known) }
+
   known_matches = matches.normalize(known, table.record_count)
   var set = PairSet.new(table.record_count), summaries = List<RuleSummary>()
   for rule in rules {
@@ -62,6 +77,7 @@ pub fn Plan.from_rules(table: KeyTable, known: [Pair], budget: Size, rules: [Rul
   }
 
   pair_count = set.count_up_to(budget) else fail :over_budget(budget)
+  proof list_is_exact(set)
   missed = known_matches.filter(pair => not set.has(pair.first, pair.second))
   Plan { rules, summaries, budget, pair_count, known_count: known_matches.size, missed, set }
 }
@@ -75,7 +91,16 @@ fn summarize(blocks: Blocks, known: [Pair], record_count: Size) -> RuleSummary {
 }
 
 // Returns an iterator over the pairs that are worth comparing. It works them out as it goes.
-pub fn Plan.pairs(self) -> Pairs { @set.pairs() }
+pub fn Plan.pairs(self) -> Pairs {
+  claim result.remaining() == @set.list() and is_rising(result.remaining())
+  claim every pair: Pair {
+    result.remaining().has(pair)
+      == (pair.first < pair.second and @has_pair(pair.first, pair.second))
+  }
+
+  proof list_is_exact(@set)
+  @set.pairs()
+}
 
 // Whether `pairs` gives these two records, in either order.
 pub fn Plan.has_pair(self, a: Size, b: Size) -> Bool { @set.has(a, b) }
