@@ -36,7 +36,6 @@ internal fn Grouping.new(blocks: Blocks, record_count: Size) -> Grouping {
   var successors = List.filled(record_count, record_count)
   var earliest = List.filled(record_count, record_count)
   for record in reverse 0..record_count {
-    invariant successors.size == record_count and earliest.size == record_count
     invariant every done in record..record_count { is_next(leaders, done, done, successors[done]) }
     invariant every leader, next in earliest {
       record <= next <= record_count
@@ -152,8 +151,6 @@ internal fn PairSet.count_up_to(self, limit: Size) -> Size? {
 
   var count: Size = 0
   for _ in @pairs() {
-    invariant count <= limit and count + _rest.remaining().size == @list().size
-
     if count == limit { return none }
     count += 1
   }
@@ -213,7 +210,6 @@ pub Pairs is Iterator {
     }
 
     loop {
-      invariant @remaining() == (old self).remaining()
       decreases @set.record_count - @first
 
       if @next_partner() is some(second) { return Pair { first: @first, second } }
@@ -241,7 +237,7 @@ fn Pairs.next_partner(edit self) -> Size? {
   prove @set.joins(@first, second)
   spec before = @partners
   for at, grouping in @set.groupings {
-    invariant @partners.size == before.size
+    // The groupings that are done have all moved past `second`, which is why it can't come again.
     invariant every done in 0..at {
       is_next(@set.groupings[done].leaders, @first, second, @partners[done])
     }
