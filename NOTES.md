@@ -11,4 +11,14 @@
 3. I never get more pairs than my budget, and the plan tells me beforehand exactly how many I'll get.
 4. A known match is either among my pairs or in the plan's list of missed matches, and never in both.
 5. The plan that I read is the plan that runs: I get every pair that its rules describe, and no other.
-6. No block is larger than its rule's limit.
+6. No block is larger than its rule's `max_block_size`, or than the ceiling that I set.
+
+## Other rules
+- A known match counts once, whichever way round and however often it's given. `missed` is in order, with each lower record first.
+- Known matches aren't chained: A with B and B with C doesn't make A with C a known match.
+- Two keys can't have the same name. A key that fails to be added leaves the table as it was.
+- If no rule that finds a known match fits the budget, the plan has no rules and misses every known match. That isn't a failure.
+- Every learned rule finds a known match that the plan's other rules don't.
+- A block of up to 8 records is subdivided only if the ceiling calls for it, or the rule wouldn't otherwise fit the budget.
+- `max_keys_per_rule` doesn't count the keys that split oversized blocks.
+- The same table, matches, budget and options always give the same plan.
