@@ -70,14 +70,14 @@ test "an oversized block is split key by key, and what's left is cut" {
 }
 
 test "a known match counts once, whichever way round it's given" {
-  table = model.table_of([[:x, :x, :x], [:y, :x, :x], [:x, :x, :x]])
+  table = model.table_of<3>([[:x, :x, :x], [:y, :x, :x], [:x, :x, :x]])
   known = [Pair { first: 2, second: 1 }, Pair { first: 2, second: 0 }, Pair { first: 1, second: 2 }]
   plan = Plan.from_rules(table, known, 1, by_a)
   expect plan.known_count == 2 and plan.missed == [Pair { first: 1, second: 2 }]
 }
 
 test "a known match has to name two records that exist" {
-  table = model.table_of([[:x, :x, :x], [:x, :x, :x]])
+  table = model.table_of<3>([[:x, :x, :x], [:x, :x, :x]])
   outside = each(Pair { first: 0, second: 2 }, Pair { first: 2, second: 0 })
   expect Plan.from_rules(table, [outside], 1, by_a) fails :no_such_record(_)
   expect Plan.from_rules(table, [Pair { first: 1, second: 1 }], 1, by_a) fails :self_match(1)
@@ -87,5 +87,5 @@ test "a rule has to name keys that exist, even if no block needs splitting" {
   rule =
     each(Rule { keys: ["a", "d"] }, Rule { keys: ["a"], split: Split { above: 9, keys: ["d"] } })
 
-  expect Plan.from_rules(model.table_of([]), [], 0, [rule]) fails :no_such_key("d")
+  expect Plan.from_rules(model.table_of<3>([]), [], 0, [rule]) fails :no_such_key("d")
 }

@@ -70,17 +70,18 @@ test "a learned plan keeps to the caller's ceiling on blocks" (
 const first_two: List<Pair> = [Pair { first: 0, second: 1 }]
 
 test "with no budget, every known match is reported as missed" {
-  plan = Plan.learn(model.table_of([[:x, :x, :x], [:x, :x, :x]]), first_two, 0)
+  plan = Plan.learn(model.table_of<3>([[:x, :x, :x], [:x, :x, :x]]), first_two, 0)
   expect plan.rules.is_empty() and plan.pairs().count() == 0 and plan.missed == first_two
 }
 
 test "records that lack the same keys aren't brought together, even if they're known to match" {
-  plan = Plan.learn(model.table_of([[:absent, :blank, :x], [:absent, :blank, :y]]), first_two, 100)
+  plan =
+    Plan.learn(model.table_of<3>([[:absent, :blank, :x], [:absent, :blank, :y]]), first_two, 100)
   expect plan.pair_count == 0 and plan.missed == first_two
 }
 
 test "learning needs known matches that exist" {
-  table = model.table_of([[:x, :x, :x]])
+  table = model.table_of<3>([[:x, :x, :x]])
   expect Plan.learn(table, [], 100) fails :no_known_matches
   expect Plan.learn(table, first_two, 100) fails :no_such_record(_)
 }

@@ -8,13 +8,16 @@ pub type Key = a | b | c
 pub type Record = [Value; 3]
 pub type Records = List<Record> where it.size <= 24
 
-pub fn table_of(records: [Record]) -> KeyTable {
+// A record with n values has the first n of these keys.
+pub const key_names: List<Text> = ["a", "b", "c", "d", "e", "f"]
+
+pub fn table_of<n>(records: [[Value; n]]) -> KeyTable {
   var table = KeyTable.new(records.size)
-  for key in Key.all {
-    table.add(key.name, record => match records[record][Int(key)] {
+  for key, name in key_names[..n] {
+    table.add(name, record => match records[record][key] {
       :absent => none
       :blank => ""
-      :x | :y | :z => records[record][Int(key)].name
+      :x | :y | :z => records[record][key].name
     })
   }
 
@@ -30,16 +33,13 @@ pub fn matches_of(picks: [(u8, u8)], record_count: Size) -> List<Pair> {
   })
 }
 
-fn value(record: Record, name: Str) -> Value {
-  record[Int(Key.from_name(name) else panic("a rule names a key that doesn't exist"))]
+fn agree(one: [Value], other: [Value], name: Str) -> Bool {
+  key = key_names.find(name) else panic("a rule names a key that doesn't exist")
+  one[key] is not (:absent | :blank) and one[key] == other[key]
 }
 
-fn agree(one: Record, other: Record, name: Str) -> Bool {
-  value(one, name) is not (:absent | :blank) and value(one, name) == value(other, name)
-}
-
-// The block that a rule puts a record in, which is empty if it's in none.
-fn block_of(records: [Record], rule: Rule, record: Size) -> List<Size> {
+// The block that a rule's keys put a record in, before any cut. It's empty if there's none.
+pub fn uncut_block_of<n>(records: [[Value; n]], rule: Rule, record: Size) -> List<Size> {
   var block = List<Size>.filled_by(records.size, other => other)
   block.retain(other => rule.keys.all(name => agree(records[record], records[other], name)))
   if rule.split is some(split) {
@@ -50,6 +50,12 @@ fn block_of(records: [Record], rule: Rule, record: Size) -> List<Size> {
     }
   }
 
+  block
+}
+
+// The block that a rule puts a record in, which is empty if it's in none.
+pub fn block_of<n>(records: [[Value; n]], rule: Rule, record: Size) -> List<Size> {
+  block = uncut_block_of(records, rule, record)
   limit = rule.max_block_size else return block
   var runs = 1
   while runs * limit < block.size { runs += 1 }
@@ -61,7 +67,19 @@ fn block_of(records: [Record], rule: Rule, record: Size) -> List<Size> {
   []
 }
 
-pub fn pairs_of(records: [Record], rules: [Rule]) -> List<Pair> {
+// Each block is counted at its first record.
+fn blocks_cut<n>(records: [[Value; n]], rule: Rule) -> Int {
+  limit = rule.max_block_size else return 0
+  var count = 0
+  for record in 0..records.size {
+    block = uncut_block_of(records, rule, record)
+    if block.size > limit and block[0] == record { count += 1 }
+  }
+
+  count
+}
+
+pub fn pairs_of<n>(records: [[Value; n]], rules: [Rule]) -> List<Pair> {
   var pairs = List<Pair>()
   for first in 0..records.size {
     blocks = rules.map(rule => block_of(records, rule, first))
@@ -78,24 +96,25 @@ pub fn is_known(known: [Pair], pair: Pair) -> Bool {
 }
 
 // Expects all that the spec promises of a plan, whichever rules it has.
-pub fn expect_sound(plan: Plan, records: [Record], known: [Pair], budget: Size) {
+pub fn expect_sound<n>(plan: Plan, records: [[Value; n]], known: [Pair], budget: Size) {
   pairs = plan.pairs().list()
   expect pairs == pairs_of(records, plan.rules)
   expect pairs.size == plan.pair_count and pairs.size <= budget
-  expect Set.of(pairs).size == pairs.size
-  expect pairs.all(pair => Key.all.any(key => {
-    agree(records[pair.first], records[pair.second], key.name)
+  given = Set.of(pairs)
+  expect given.size == pairs.size
+  expect pairs.all(pair => key_names[..n].any(name => {
+    agree(records[pair.first], records[pair.second], name)
   }))
 
   var missed = List<Pair>(), known_count = 0
   for first in 0..records.size {
     for second in first + 1..records.size {
       pair = Pair { first, second }
-      expect plan.has_pair(first, second) == pairs.has(pair)
-      expect plan.has_pair(second, first) == pairs.has(pair)
+      expect plan.has_pair(first, second) == given.has(pair)
+      expect plan.has_pair(second, first) == given.has(pair)
       if is_known(known, pair) {
         known_count += 1
-        if not pairs.has(pair) { missed.push(pair) }
+        if not given.has(pair) { missed.push(pair) }
       }
     }
   }
@@ -107,5 +126,6 @@ pub fn expect_sound(plan: Plan, records: [Record], known: [Pair], budget: Size) 
     own = pairs_of(records, [rule])
     expect plan.summaries[at].pair_count == own.size
     expect plan.summaries[at].known_found == own.count(pair => is_known(known, pair))
+    expect plan.summaries[at].blocks_cut == blocks_cut(records, rule)
   }
 }
