@@ -56,6 +56,25 @@ test "identical records are cut apart only as far as the budget makes it necessa
   expect chosen(clusters, [(0, 1)], 500) == ["same a, cutting blocks of more than 8"]
 }
 
+// Each of three keys has a known pair, and 20 identical records that have no other key.
+const three_clusters: List<Str> = List.filled_by(66, at => {
+  rows: [Str; 3] = if at % 22 < 2 { ["x--", "-x-", "--x"] } else { ["y--", "-y-", "--y"] }
+  rows[at / 22]
+})
+
+test "the cuts of several rules are loosened in turn, for as long as the budget lasts" {
+  // Twenty records make 190 pairs if they're whole, and 57 in runs of 6, 7 and 7.
+  whole_count = each(1, 2, 3)
+  needed = 3 + whole_count * 190 + (3 - whole_count) * 57
+  shortfall = each(0, 1)
+  rules = chosen(three_clusters, [(0, 1), (22, 23), (44, 45)], needed - shortfall)
+  expect rules.size == 3
+  for at, key in ["a", "b", "c"] {
+    cut = if at < whole_count - shortfall { "" } else { ", cutting blocks of more than 8" }
+    expect rules[at] == "same {key}{cut}"
+  }
+}
+
 test "loosening stays under the caller's ceiling" {
   uncut = Blocks.of_all(122).split(table_of(clusters).columns[0])
   expect looser_limits(uncut, 8, none) == [none, 20]

@@ -1,0 +1,124 @@
+// Learns plans for tables that are large enough to split blocks at 8, 16 and above, and to cut the
+// blocks of several rules. Generated lists are too short for that, so a case is made from a seed.
+import blocking { Options, Pair, Plan, Rule }
+import random
+import ./model { Value }
+
+const key_count = 6
+
+type Record = [Value; key_count]
+
+data Case { records: List<Record>, known: List<Pair>, budget: Size, options: Options }
+
+fn case_of(seed: u64) -> Case {
+  var rng = random.new(seed), records = List<Record>(), known = List<Pair>()
+  size = 40 + rng.below(100)
+  percent_missing = 10 + rng.below(70)
+  while records.size < size {
+    // Most originals have a copy or two, and some have a crowd that no key can tell apart.
+    original = new_record(edit rng, percent_missing)
+    is_crowd = rng.below(8) == 0
+    start = records.size
+    records.push(original)
+    for _ in 0..if is_crowd { 8 + rng.below(30) } else { rng.below(3) } {
+      if rng.below(if is_crowd { 12 } else { 2 }) == 0 {
+        known.push(Pair { first: records.size, second: records.size - 1 })
+      }
+
+      var entry = original
+      if not is_crowd {
+        entry[rng.below(key_count)] = new_value(edit rng, percent_missing)
+      }
+
+      records.push(entry)
+    }
+
+    // A few matches have nothing to do with the keys.
+    if start > 0 and (known.is_empty() or rng.below(20) == 0) {
+      known.push(Pair { first: rng.below(start), second: start })
+    }
+  }
+
+  options = Options {
+    max_rules: 1 + rng.below(8),
+    max_keys_per_rule: 1 + rng.below(3),
+    max_block_size: if rng.below(3) == 0 { 2 + rng.below(40) } else { none },
+  }
+
+  Case { records, known, budget: rng.below(250 << rng.below(5)), options }
+}
+
+fn new_record(edit rng: random.Rng, percent_missing: Int) -> Record {
+  var record: Record = [:absent; key_count]
+  for edit value in record { value = new_value(edit rng, percent_missing) }
+  record
+}
+
+// Some values are much commoner than others, as surnames are.
+const values: List<Value> = [:x, :x, :x, :x, :y, :y, :z]
+
+fn new_value(edit rng: random.Rng, percent_missing: Int) -> Value {
+  if rng.below(100) >= percent_missing { return values[rng.below(values.size)] }
+  if rng.below(2) == 0 { :absent } else { :blank }
+}
+
+fn Case.learn(self) -> Plan {
+  Plan.learn(model.table_of(@records), @known, @budget, @options)
+}
+
+fn Case.found_by(self, rules: [Rule]) -> Int {
+  @known.count(
+    pair => rules.any(rule => model.block_of(@records, rule, pair.first).has(pair.second))
+  )
+}
+
+fn Case.expect_good(self, plan: Plan) {
+  model.expect_sound(plan, @records, @known, @budget)
+  expect plan.rules.size <= @options.max_rules
+  for at, rule in plan.rules {
+    expect rule.keys.size <= @options.max_keys_per_rule
+    if @options.max_block_size is some(ceiling) {
+      for record in 0..@records.size {
+        expect model.block_of(@records, rule, record).size <= ceiling
+      }
+    }
+
+    // Every rule earns its place.
+    others = plan.rules[..at] + plan.rules[at + 1..]
+    expect @found_by(others) < @found_by(plan.rules)
+
+    // Blocks are cut only if the budget or the ceiling calls for it.
+    if plan.summaries[at].blocks_cut > 0 and @options.max_block_size is none {
+      whole = Rule { ..rule, max_block_size: none }
+      expect model.pairs_of(@records, others + [whole]).size > @budget
+    }
+  }
+}
+
+test "a plan for a crowded table is sound, within its limits, and the same each time" (seed: u64) {
+  set_time_limit(120s)
+  case = case_of(seed)
+  plan = case.learn()
+  case.expect_good(plan)
+  expect case.learn().rules == plan.rules
+}
+
+// Without this, a change to the cases could leave the test above with only easy ones.
+test "crowded tables call for many rules, splits at each size, and cuts in several rules" {
+  set_time_limit(120s)
+  var plans = List<Plan>()
+  for seed in 0..24 {
+    case = case_of(u64(seed))
+    plan = case.learn()
+    case.expect_good(plan)
+    plans.push(plan)
+  }
+
+  expect plans.any(plan => plan.rules.size > 5) and plans.any(plan => plan.pair_count > 1000)
+  expect plans.any(plan => plan.summaries.count(summary => summary.blocks_cut > 0) >= 3)
+  for size in [4, 8, 16, 32] {
+    expect plans.any(
+      plan => plan.rules.any(rule => rule.split is some(split) and split.above == size)
+    )
+  }
+}
