@@ -1,7 +1,12 @@
 // Groups records into blocks. Learning a plan does this thousands of times, so all of the blocks
 // share one list, and they're split by a counting sort.
-import ./keys { Column, missing }
+import ./keys { Column }
 import ./pairs { Pair }
+import ./partition {
+  adding_is_exact, block_in, everyone_with, is_layout, is_partition, layout_grows, one_more_block,
+  rises, run_among, run_start, run_with, runs_are_in_order, with_block,
+}
+import ./splitter { Splitter, parts_are_exact, with_parts }
 
 // Disjoint groups of records. Each has at least two, in rising order. `ends` has the position in
 // `members` at which each group ends.
@@ -10,10 +15,19 @@ internal type Blocks {
   ends: List<Size> = [],
   // How many oversized blocks `cut` divided to make these.
   internal readonly cut_count: Size = 0,
+  // The same groups, each as a list.
+  internal readonly lists: ProofOnly<List<List<Size>>> = proof_only([]),
 }
+  claim is_layout(@members, @ends, @lists)
+  claim is_partition(@lists)
+
+// The block that a record is in. One that's in none is in a block of its own.
+internal spec fn Blocks.around(self, record: Size) -> [Size] { block_in(@lists, record) }
 
 // One block of all the records, which a rule's first key then splits.
 internal fn Blocks.of_all(record_count: Size) -> Blocks {
+  claim every record: Size { result.around(record) == everyone_with(record_count, record) }
+
   var blocks = Blocks {}
   blocks.add(List<Size>.filled_by(record_count, record => record))
   blocks
@@ -22,14 +36,26 @@ internal fn Blocks.of_all(record_count: Size) -> Blocks {
 internal fn Blocks.count(self) -> Size { @ends.size }
 
 internal fn Blocks.block(self, at: Size) -> [Size] {
+  claim at < @lists.size and result == @lists[at]
+
   @members[if at == 0 { 0 } else { @ends[at - 1] }..@ends[at]]
 }
 
 // A record that's alone has no pairs, so it's left out.
 fn Blocks.add(edit self, block: [Size]) {
+  proved require rises(block)
+  proved require every record in block { @around(record) == [record] }
+  claim @lists == with_block(old @lists, block)
+  claim every record: Size {
+    @around(record) == if block.has(record) { block } else { (old self).around(record) }
+  }
+
+  proof adding_is_exact(@lists, block)
   if block.size < 2 { return }
   @members.extend(block)
   @ends.push(@members.size)
+  proof layout_grows(old @members, old @ends, @lists, block, @members.size)
+  @lists = proof_only(@lists + [block])
 }
 
 // The size of the largest block, or 0 if there are none.
@@ -43,6 +69,11 @@ internal fn Blocks.largest(self) -> Size {
 internal fn Blocks.larger_than(self, limit: Size) -> Blocks {
   var large = Blocks {}
   for at in 0..@count() {
+    invariant every record: Size {
+      large.around(record) == [record] or large.around(record) == block_in(@lists[..at], record)
+    }
+
+    proof one_more_block(@lists, at)
     if @block(at).size > limit { large.add(@block(at)) }
   }
 
@@ -99,71 +130,81 @@ internal fn Blocks.leaders(self, record_count: Size) -> List<Size> {
 // Splits each block of more than `limit` records by a key. Records in it that lack the key drop
 // out.
 internal fn Blocks.split(self, column: Column, limit: Size = 1) -> Blocks {
-  var parts = Blocks {}, splitter = Splitter { slots: List.filled(column.code_count, 0) }
+  claim every record: Size {
+    result.around(record) == column.narrow(@around(record), limit, record)
+  }
+
+  var parts = Blocks {}, splitter = Splitter.new(column)
   for at in 0..@count() {
+    invariant every record: Size {
+      parts.around(record) == column.narrow(block_in(@lists[..at], record), limit, record)
+    }
+
+    proof one_more_block(@lists, at)
     block = @block(at)
-    if block.size <= limit { parts.add(block) } else { splitter.split(block, column, edit parts) }
+    if block.size <= limit {
+      parts.add(block)
+    } else {
+      parts.add_parts(block, column, edit splitter)
+    }
   }
 
   parts
 }
 
-// Scratch space, which is reused from one block to the next.
-type Splitter {
-  // For each code, first how many of the block's records have it, and then where the next one goes.
-  // They're all 0 between blocks.
-  slots: List<Int>,
-  codes_seen: List<Int> = [],
-}
-
-// The slot of a code that only one of the block's records has.
-const alone = -1
-
-fn Splitter.split(edit self, block: [Size], column: Column, edit parts: Blocks) {
-  for record in block {
-    code = column.codes[record]
-    if code == missing { continue }
-    if @slots[code] == 0 { @codes_seen.push(code) }
-    @slots[code] += 1
+fn Blocks.add_parts(edit self, block: [Size], column: Column, edit splitter: Splitter) {
+  proved require rises(block) and every record in block { @around(record) == [record] }
+  claim every record: Size {
+    @around(record)
+      == if block.has(record) { column.part_with(block, record) } else { (old self).around(record) }
   }
 
-  var end = parts.members.size
-  for code in @codes_seen {
-    size = @slots[code]
-    if size == 1 {
-      @slots[code] = alone
-    } else {
-      @slots[code] = end
-      end += size
-      parts.ends.push(end)
-    }
-  }
-
-  parts.members.grow_to(end, 0)
-  for record in block {
-    code = column.codes[record]
-    if code == missing or @slots[code] == alone { continue }
-    parts.members[@slots[code]] = record
-    @slots[code] += 1
-  }
-
-  for code in @codes_seen { @slots[code] = 0 }
-  @codes_seen.clear()
+  proof parts_are_exact(@lists, block, column)
+  splitter.split(block, column, edit @members, edit @ends, @lists)
+  @lists = proof_only(with_parts(@lists, block, column))
 }
 
 // Cuts each block into the fewest runs of at most `limit` records, as evenly as it can.
 internal fn Blocks.cut(self, limit: Size) -> Blocks {
   require limit > 0
+  claim every record: Size {
+    result.around(record) == run_with(@around(record), limit, record)
+  }
 
   var runs = Blocks {}
   for at in 0..@count() {
-    block = @block(at)
-    count = block.size.ceil_div(limit)
-    if count > 1 { runs.cut_count += 1 }
-    for run in 0..count {
-      runs.add(block[run * block.size / count..(run + 1) * block.size / count])
+    invariant every record: Size {
+      runs.around(record) == run_with(block_in(@lists[..at], record), limit, record)
     }
+
+    proof one_more_block(@lists, at)
+    runs.add_runs(@block(at), limit)
   }
 
   runs
+}
+
+fn Blocks.add_runs(edit self, block: [Size], limit: Size) {
+  require limit > 0
+  proved require rises(block) and every record in block { @around(record) == [record] }
+  claim every record: Size {
+    @around(record)
+      == if block.has(record) { run_with(block, limit, record) } else { (old self).around(record) }
+  }
+
+  count = block.size.ceil_div(limit)
+  if count > 1 { @cut_count += 1 }
+  for run in 0..count {
+    invariant every record: Size {
+      @around(record)
+        == if block[..run_start(block.size, count, run)].has(record) {
+          run_among(block, count, run, record)
+        } else {
+          (old self).around(record)
+        }
+    }
+
+    proof runs_are_in_order(block.size, count, run)
+    @add(block[run * block.size / count..(run + 1) * block.size / count])
+  }
 }
