@@ -3,8 +3,9 @@
 import ./keys { Column }
 import ./pairs { Pair }
 import ./partition {
-  adding_is_exact, block_in, everyone_with, is_layout, is_partition, layout_grows, one_more_block,
-  rises, run_among, run_start, run_with, runs_are_in_order, with_block,
+  adding_is_exact, block_in, everyone_with, first_records_name_blocks, is_layout, is_partition,
+  layout_grows, one_more_block, rises, run_among, run_start, run_with, runs_are_in_order,
+  with_block,
 }
 import ./splitter { Splitter, parts_are_exact, with_parts }
 
@@ -117,13 +118,22 @@ fn nth_pair(block: [Size], n: Int) -> Pair {
 // Returns the first record of each record's block. One that's in no block leads itself.
 internal fn Blocks.leaders(self, record_count: Size) -> List<Size> {
   claim result.size == record_count
+  claim every a in 0..record_count {
+    every b in 0..record_count { (result[a] == result[b]) == @around(a).has(b) }
+  }
 
   var leaders = List<Size>.filled_by(record_count, record => record)
   for at in 0..@count() {
+    invariant every record in 0..record_count {
+      leaders[record] == block_in(@lists[..at], record)[0]
+    }
+
+    proof one_more_block(@lists, at)
     block = @block(at)
     for record in block { leaders[record] = block[0] }
   }
 
+  proof first_records_name_blocks(@lists)
   leaders
 }
 

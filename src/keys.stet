@@ -45,7 +45,22 @@ pub fn KeyTable.add<E>(edit self, name: Str, value_of: fn(Size) -> Text? fails E
 
 // Returns the position of the column that has this name.
 internal fn KeyTable.find(self, name: Str) -> Size? {
+  claim result == @position(name)
+
   @columns.find_where(column => column.name == name)
+}
+
+internal spec fn KeyTable.position(self, name: Str) -> Int? {
+  claim if result is some(at) { 0 <= at < @columns.size }
+
+  @columns.find_where(column => column.name == name)
+}
+
+pub spec fn KeyTable.has_key(self, name: Str) -> Bool { @position(name) is not none }
+
+// Whether both records have the key of this name, with the same value.
+pub spec fn KeyTable.agree_on(self, name: Str, a: Size, b: Size) -> Bool {
+  @position(name) is some(at) and @columns[at].is_shared(a, b)
 }
 
 // Whether both records have this key, with the same value.

@@ -57,6 +57,16 @@ internal type PairSet { internal readonly record_count: Size, groupings: List<Gr
 internal fn PairSet.new(record_count: Size) -> PairSet { PairSet { record_count, groupings: [] } }
 
 internal fn PairSet.add(edit self, blocks: Blocks) {
+  claim @record_count == old @record_count and @size() == (old self).size() + 1
+  claim every pair: Pair {
+    @joins_by((old self).size(), pair)
+      == (is_within(pair, @record_count) and blocks.around(pair.first).has(pair.second))
+  }
+
+  claim every at in 0..(old self).size() {
+    every pair: Pair { @joins_by(at, pair) == (old self).joins_by(at, pair) }
+  }
+
   @groupings.push(Grouping.new(blocks, @record_count))
 }
 
@@ -77,6 +87,52 @@ internal spec fn PairSet.joins(self, a: Int, b: Int) -> Bool {
     and 0 <= a < @record_count
     and 0 <= b < @record_count
     and any grouping in @groupings { grouping.leaders[a] == grouping.leaders[b] }
+}
+
+// The number of groupings.
+internal spec fn PairSet.size(self) -> Int { @groupings.size }
+
+// Whether the grouping in this position brings the pair together.
+internal spec fn PairSet.joins_by(self, at: Int, pair: Pair) -> Bool {
+  0 <= at < @groupings.size
+    and is_within(pair, @record_count)
+    and @groupings[at].leaders[pair.first] == @groupings[at].leaders[pair.second]
+}
+
+pub spec fn is_within(pair: Pair, record_count: Int) -> Bool {
+  pair.first < pair.second < record_count
+}
+
+// Every two records, in order.
+pub spec fn all_pairs(record_count: Size) -> [Pair] { all_pairs_from(record_count, 0, 1) }
+
+spec fn all_pairs_from(record_count: Size, first: Int, second: Int) -> [Pair] {
+  require 0 <= first < second
+  claim every pair: Pair {
+    result.has(pair)
+      == (is_within(pair, record_count)
+        and (first < pair.first or (first == pair.first and second <= pair.second)))
+  }
+
+  decreases (record_count - first, record_count - second)
+
+  if first >= record_count { return [] }
+  if second >= record_count { return all_pairs_from(record_count, first + 1, first + 2) }
+  [Pair { first, second }] + all_pairs_from(record_count, first, second + 1)
+}
+
+internal proof fn list_is_a_filter(set: PairSet, first: Int, second: Int) {
+  require 0 <= first < second
+  claim set.list_from(first, second) == all_pairs_from(set.record_count, first, second)
+    .filter(pair => set.joins(pair.first, pair.second))
+  decreases (set.record_count - first, set.record_count - second)
+
+  if first >= set.record_count { return }
+  if second >= set.record_count {
+    list_is_a_filter(set, first + 1, first + 2)
+  } else {
+    list_is_a_filter(set, first, second + 1)
+  }
 }
 
 // All of the set's pairs, in order.

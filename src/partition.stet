@@ -42,6 +42,17 @@ internal proof fn block_in_is_exact(blocks: [List<Size>]) {
   if blocks.size > 0 { block_in_is_exact(blocks[..blocks.size - 1]) }
 }
 
+internal proof fn first_records_name_blocks(blocks: [List<Size>]) {
+  require is_partition(blocks)
+  claim every a: Size {
+    every b: Size {
+      (block_in(blocks, a)[0] == block_in(blocks, b)[0]) == block_in(blocks, a).has(b)
+    }
+  }
+
+  block_in_is_exact(blocks)
+}
+
 // A record that's alone has no pairs, so it's left out.
 internal spec fn with_block(blocks: [List<Size>], block: [Size]) -> [List<Size>] {
   if block.size < 2 { blocks } else { blocks + [block] }
@@ -150,4 +161,25 @@ internal proof fn runs_are_in_order(size: Int, count: Int, run: Int) {
   claim run_start(size, count, run) == run * size / count
   claim run_start(size, count, run + 1) == (run + 1) * size / count
   claim run_start(size, count, run) <= run_start(size, count, run + 1)
+}
+
+internal proof fn runs_are_short(block: [Size], limit: Int, record: Size) {
+  require limit > 0
+  claim run_with(block, limit, record).size <= limit
+
+  count = run_count(block, limit)
+  prove every run in 0..count {
+    run_start(block.size, count, run + 1) - run_start(block.size, count, run) <= limit
+  } by {
+    run_is_short(block.size, count, run, limit)
+  }
+
+  prove every runs in 0..=count { run_among(block, count, runs, record).size <= limit }
+}
+
+proof fn run_is_short(size: Int, count: Int, run: Int, limit: Int) {
+  require 0 <= size <= count * limit, 0 <= run < count
+  claim run_start(size, count, run + 1) - run_start(size, count, run) <= limit
+
+  runs_are_in_order(size, count, run)
 }

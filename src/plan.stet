@@ -4,6 +4,7 @@ import ./errors { PlanError }
 import ./goal { Goal, Options }
 import ./keys { KeyTable }
 import ./matches
+import ./meaning { blocks_are_in_the_table, has_keys_of, is_set_of, pairs_of, set_has_the_pairs }
 import ./pairs { Pair, PairSet, Pairs, is_rising, list_is_exact }
 import ./rules { Rule }
 import ./selection
@@ -32,6 +33,11 @@ pub spec fn Plan.reports_misses_of(self, known: [Pair]) -> Bool {
   }
 }
 
+// Whether `pairs` gives just the pairs that `rules` describe for this table.
+pub spec fn Plan.follows_its_rules(self, table: KeyTable) -> Bool {
+  @set.list() == pairs_of(table, @rules)
+}
+
 // What a rule does by itself. Rules overlap, so these can add up to more than the plan's totals.
 pub data RuleSummary {
   pair_count: Int,
@@ -50,6 +56,7 @@ pub fn Plan.learn(
   options: Options = Options {},
 ) -> Plan fails PlanError {
   claim if succeeds { result.budget == budget and result.reports_misses_of(known) }
+  claim if succeeds { result.follows_its_rules(table) }
   claim fails
     == (known.is_empty() or known.any(pair => matches.is_invalid(pair, table.record_count)))
 
@@ -67,15 +74,25 @@ pub fn Plan.learn(
 pub fn Plan.from_rules(table: KeyTable, known: [Pair], budget: Size, rules: [Rule]) -> Plan
     fails PlanError {
   claim if succeeds { result.budget == budget and result.reports_misses_of(known) }
+  claim if succeeds { result.rules == rules and result.follows_its_rules(table) }
+  claim fails
+    == (known.any(pair => matches.is_invalid(pair, table.record_count))
+      or rules.any(rule => not has_keys_of(table, rule))
+      or pairs_of(table, rules).size > budget)
 
   known_matches = matches.normalize(known, table.record_count)
   var set = PairSet.new(table.record_count), summaries = List<RuleSummary>()
-  for rule in rules {
+  for at, rule in rules {
+    invariant is_set_of(set, table, rules[..at])
+    invariant every done in rules[..at] { has_keys_of(table, done) }
+
     blocks = rule.blocks(table)
+    proof blocks_are_in_the_table(table, rule)
     set.add(blocks)
     summaries.push(summarize(blocks, known_matches, table.record_count))
   }
 
+  proof set_has_the_pairs(set, table, rules)
   pair_count = set.count_up_to(budget) else fail :over_budget(budget)
   proof list_is_exact(set)
   missed = known_matches.filter(pair => not set.has(pair.first, pair.second))

@@ -2,8 +2,11 @@
 // to its end.
 import ./keys { KeyTable }
 import ./goal { Options }
+import ./meaning { block_of, blocks_agree_on_keys, pairs_of }
 import ./pairs { Pair }
+import ./partition { runs_are_short }
 import ./plan { Plan }
+import ./rules { Rule }
 
 // No pair comes twice, either way round, and no record is paired with itself.
 pub fn each_pair_comes_once(plan: Plan) -> List<Pair> {
@@ -46,6 +49,81 @@ pub fn learning_keeps_its_promises(
 
   plan = Plan.learn(table, known, budget, options)
   (plan.pairs().list(), plan.missed)
+}
+
+// The caller gets every pair that its rules describe, and no other. Each is of two records that
+// have all of some rule's keys, and agree on them.
+pub fn given_rules_are_followed(
+  table: KeyTable,
+  known: [Pair],
+  budget: Size,
+  rules: [Rule],
+) -> List<Pair> {
+  claim if succeeds { result == pairs_of(table, rules) }
+  claim if succeeds {
+    every pair in result {
+      any rule in rules { shares_keys(table, rule, pair) }
+    }
+  }
+
+  proof pairs_share_keys(table, rules)
+  plan = Plan.from_rules(table, known, budget, rules)
+  plan.pairs().list()
+}
+
+// The same is true of the rules that a learned plan shows.
+pub fn learned_rules_are_followed(
+  table: KeyTable,
+  known: [Pair],
+  budget: Size,
+  options: Options,
+) -> (List<Rule>, List<Pair>) {
+  claim if succeeds { result.1 == pairs_of(table, result.0) }
+  claim if succeeds {
+    every pair in result.1 {
+      any rule in result.0 { shares_keys(table, rule, pair) }
+    }
+  }
+
+  plan = Plan.learn(table, known, budget, options)
+  proof pairs_share_keys(table, plan.rules)
+  (plan.rules, plan.pairs().list())
+}
+
+// Only a split or a cut can part two records that agree on a rule's keys.
+pub proof fn agreeing_records_are_paired(table: KeyTable, rules: [Rule], rule: Rule, pair: Pair) {
+  require rules.has(rule), rule.split is none, rule.max_block_size is none
+  require pair.first < pair.second < table.record_count, shares_keys(table, rule, pair)
+  claim pairs_of(table, rules).has(pair)
+
+  blocks_agree_on_keys(table, rule, pair.first, pair.second)
+}
+
+pub proof fn no_block_is_oversized(table: KeyTable, rule: Rule, record: Size) {
+  claim if rule.max_block_size is some(limit) { block_of(table, rule, record).size <= limit }
+
+  if rule.max_block_size is some(limit) {
+    runs_are_short(meaning.uncut_block_of(table, rule, record), limit, record)
+  }
+}
+
+proof fn pairs_share_keys(table: KeyTable, rules: [Rule]) {
+  claim every pair in pairs_of(table, rules) {
+    any rule in rules { shares_keys(table, rule, pair) }
+  }
+
+  prove every rule in rules {
+    every pair: Pair {
+      if meaning.joins(table, rule, pair) { shares_keys(table, rule, pair) }
+    }
+  } by {
+    blocks_agree_on_keys(table, rule, pair.first, pair.second)
+  }
+}
+
+// A rule always has a key, so this is never true for want of any.
+spec fn shares_keys(table: KeyTable, rule: Rule, pair: Pair) -> Bool {
+  every name in rule.keys { table.agree_on(name, pair.first, pair.second) }
 }
 
 spec fn has_either_way(pairs: [Pair], pair: Pair) -> Bool {

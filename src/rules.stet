@@ -2,6 +2,8 @@
 import ./blocks { Blocks }
 import ./errors { PlanError }
 import ./keys { Column, KeyTable }
+import ./meaning { block_of, has_keys_of, split_by }
+import ./partition { everyone_with }
 
 // Records that have all of `keys`, and agree on each, form a block. Then `split` subdivides the
 // large blocks. Last, any block of more than `max_block_size` records is cut into even runs, in
@@ -30,10 +32,31 @@ pub Rule is Shown {
 fn blocks_above(limit: BlockSize) -> Text { "blocks of more than {limit.with_commas()}" }
 
 internal fn Rule.blocks(self, table: KeyTable) -> Blocks {
+  claim if has_keys_of(table, self) { succeeds } else { fails PlanError.no_such_key(_) }
+  claim if succeeds {
+    every record: Size { result.around(record) == block_of(table, self, record) }
+  }
+
   var blocks = Blocks.of_all(table.record_count)
-  for name in @keys { blocks = blocks.split(column_named(table, name)) }
+  for at, name in @keys {
+    invariant every done in @keys[..at] { table.has_key(done) }
+    invariant every record: Size {
+      blocks.around(record)
+        == split_by(table, @keys[..at], 1, everyone_with(table.record_count, record), record)
+    }
+
+    blocks = blocks.split(column_named(table, name))
+  }
+
   if @split is some(split) {
-    for name in split.keys {
+    spec whole = blocks
+    for at, name in split.keys {
+      invariant every done in split.keys[..at] { table.has_key(done) }
+      invariant every record: Size {
+        blocks.around(record)
+          == split_by(table, split.keys[..at], split.above, whole.around(record), record)
+      }
+
       blocks = blocks.split(column_named(table, name), split.above)
     }
   }
