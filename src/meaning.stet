@@ -6,7 +6,7 @@ import ./partition { everyone_with, run_with }
 import ./rules { Rule }
 
 // The pairs that some rules describe, in order.
-pub spec fn pairs_of(table: KeyTable, rules: [Rule]) -> [Pair] {
+pub spec fn described_pairs(table: KeyTable, rules: [Rule]) -> [Pair] {
   all_pairs(table.record_count).filter(pair => any rule in rules { joins(table, rule, pair) })
 }
 
@@ -68,7 +68,7 @@ internal spec fn is_set_of(set: PairSet, table: KeyTable, rules: [Rule]) -> Bool
 
 internal proof fn set_has_the_pairs(set: PairSet, table: KeyTable, rules: [Rule]) {
   require is_set_of(set, table, rules)
-  claim set.list() == pairs_of(table, rules)
+  claim set.list() == described_pairs(table, rules)
 
   list_is_a_filter(set, 0, 1)
   prove every pair in all_pairs(table.record_count) {

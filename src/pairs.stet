@@ -3,6 +3,7 @@
 // No pair is stored. Each rule links a record to the next one in its block, and the iterator merges
 // those chains, which puts the pairs in order and makes the repeats meet.
 import ./blocks { Blocks }
+import ./counting { counts_one_more_record, new_count, new_count_before, pairs_in }
 
 // Two records, by their positions. In every pair that this package returns, `first < second`.
 pub data Pair { first: Size, second: Size }
@@ -71,7 +72,16 @@ internal fn PairSet.add(edit self, blocks: Blocks) {
 }
 
 // Removes the blocks that were added in this position.
-internal fn PairSet.remove(edit self, at: Size) { @groupings.remove(at) }
+internal fn PairSet.remove(edit self, at: Size) {
+  claim @record_count == old @record_count and @size() == (old self).size() - 1
+  claim every kept in 0..@size() {
+    every pair: Pair {
+      @joins_by(kept, pair) == (old self).joins_by(if kept < at { kept } else { kept + 1 }, pair)
+    }
+  }
+
+  @groupings.remove(at)
+}
 
 internal fn PairSet.has(self, a: Size, b: Size) -> Bool {
   claim result == @joins(a, b)
@@ -114,6 +124,7 @@ spec fn all_pairs_from(record_count: Size, first: Int, second: Int) -> [Pair] {
         and (first < pair.first or (first == pair.first and second <= pair.second)))
   }
 
+  claim is_rising(result)
   decreases (record_count - first, record_count - second)
 
   if first >= record_count { return [] }
@@ -216,10 +227,19 @@ internal fn PairSet.count_up_to(self, limit: Size) -> Size? {
 
 // Returns how many pairs these blocks would add, or none as soon as that's more than `limit`.
 internal fn PairSet.count_new(self, blocks: Blocks, limit: Size) -> Size? {
+  spec total = new_count(self, pairs_in(blocks.lists))
+
+  claim if result is some(count) { count == total and count <= limit } else { total > limit }
+
   var count: Size = 0
   for at in 0..blocks.count() {
+    invariant count == new_count(self, pairs_in(blocks.lists[..at])) and count <= limit
+
     block = blocks.block(at)
     for position, record in block {
+      invariant count == new_count_before(self, blocks.lists, at, position) and count <= limit
+
+      proof counts_one_more_record(self, blocks.lists, at, position)
       count += block[..position].count(earlier => not @has(earlier, record))
       if count > limit { return none }
     }

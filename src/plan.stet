@@ -4,7 +4,9 @@ import ./errors { PlanError }
 import ./goal { Goal, Options }
 import ./keys { KeyTable }
 import ./matches
-import ./meaning { blocks_are_in_the_table, has_keys_of, is_set_of, pairs_of, set_has_the_pairs }
+import ./meaning {
+  blocks_are_in_the_table, has_keys_of, is_set_of, described_pairs, set_has_the_pairs,
+}
 import ./pairs { Pair, PairSet, Pairs, is_rising, list_is_exact }
 import ./rules { Rule }
 import ./selection
@@ -35,7 +37,7 @@ pub spec fn Plan.reports_misses_of(self, known: [Pair]) -> Bool {
 
 // Whether `pairs` gives just the pairs that `rules` describe for this table.
 pub spec fn Plan.follows_its_rules(self, table: KeyTable) -> Bool {
-  @set.list() == pairs_of(table, @rules)
+  @set.list() == described_pairs(table, @rules)
 }
 
 // What a rule does by itself. Rules overlap, so these can add up to more than the plan's totals.
@@ -64,9 +66,9 @@ pub fn Plan.learn(
 
   known_matches = matches.normalize(known, table.record_count)
   rules = selection.choose_rules(Goal { table, known: known_matches, budget, options })
-  Plan.from_rules(table, known, budget, rules) catch e {
-    panic("the rules were chosen to fit, but {e}")
-  }
+
+  // The claim about failing shows that this call succeeds, so the rules always fit.
+  Plan.from_rules(table, known, budget, rules)
 }
 
 // Makes a plan from the given rules, which may have been written by hand or learned from other
@@ -78,7 +80,7 @@ pub fn Plan.from_rules(table: KeyTable, known: [Pair], budget: Size, rules: [Rul
   claim fails
     == (known.any(pair => matches.is_invalid(pair, table.record_count))
       or rules.any(rule => not has_keys_of(table, rule))
-      or pairs_of(table, rules).size > budget)
+      or described_pairs(table, rules).size > budget)
 
   known_matches = matches.normalize(known, table.record_count)
   var set = PairSet.new(table.record_count), summaries = List<RuleSummary>()

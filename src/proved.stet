@@ -2,7 +2,7 @@
 // to its end.
 import ./keys { KeyTable }
 import ./goal { Options }
-import ./meaning { block_of, blocks_agree_on_keys, pairs_of }
+import ./meaning { block_of, blocks_agree_on_keys, described_pairs }
 import ./pairs { Pair }
 import ./partition { runs_are_short }
 import ./plan { Plan }
@@ -59,7 +59,7 @@ pub fn given_rules_are_followed(
   budget: Size,
   rules: [Rule],
 ) -> List<Pair> {
-  claim if succeeds { result == pairs_of(table, rules) }
+  claim if succeeds { result == described_pairs(table, rules) }
   claim if succeeds {
     every pair in result {
       any rule in rules { shares_keys(table, rule, pair) }
@@ -78,7 +78,7 @@ pub fn learned_rules_are_followed(
   budget: Size,
   options: Options,
 ) -> (List<Rule>, List<Pair>) {
-  claim if succeeds { result.1 == pairs_of(table, result.0) }
+  claim if succeeds { result.1 == described_pairs(table, result.0) }
   claim if succeeds {
     every pair in result.1 {
       any rule in result.0 { shares_keys(table, rule, pair) }
@@ -94,7 +94,7 @@ pub fn learned_rules_are_followed(
 pub proof fn agreeing_records_are_paired(table: KeyTable, rules: [Rule], rule: Rule, pair: Pair) {
   require rules.has(rule), rule.split is none, rule.max_block_size is none
   require pair.first < pair.second < table.record_count, shares_keys(table, rule, pair)
-  claim pairs_of(table, rules).has(pair)
+  claim described_pairs(table, rules).has(pair)
 
   blocks_agree_on_keys(table, rule, pair.first, pair.second)
 }
@@ -108,7 +108,7 @@ pub proof fn no_block_is_oversized(table: KeyTable, rule: Rule, record: Size) {
 }
 
 proof fn pairs_share_keys(table: KeyTable, rules: [Rule]) {
-  claim every pair in pairs_of(table, rules) {
+  claim every pair in described_pairs(table, rules) {
     any rule in rules { shares_keys(table, rule, pair) }
   }
 

@@ -8,13 +8,18 @@
 import bitset { BitSet }
 import ./blocks { Blocks }
 import ./candidates { Candidate }
+import ./counting { rule_adds_its_new_pairs }
 import ./goal { Goal }
 import ./matches
+import ./meaning { block_of, blocks_are_in_the_table, has_keys_of, is_set_of, described_pairs }
 import ./pairs { PairSet }
 import ./rules { BlockSize, Rule }
 
 // Returns rules that make at most the budget's number of pairs between them.
 internal fn choose_rules(goal: Goal) -> List<Rule> {
+  claim described_pairs(goal.table, result).size <= goal.budget
+  claim every rule in result { has_keys_of(goal.table, rule) }
+
   choices = candidates.list(goal)
   dearest = choices.map(candidate => candidate.pair_count).max() else return []
 
@@ -22,6 +27,8 @@ internal fn choose_rules(goal: Goal) -> List<Rule> {
   var best = choose_greedily(goal, choices, F64(dearest) * F64(goal.known.size + 1))
   var fee = dearest
   while fee > 0 {
+    invariant best.is_sound(goal)
+
     selection = choose_greedily(goal, choices, F64(fee))
     if selection.rank() < best.rank() { best = selection }
     fee /= fee_step
@@ -33,8 +40,18 @@ internal fn choose_rules(goal: Goal) -> List<Rule> {
 
 const fee_step = 4
 
-// `set` has the chosen rules' blocks, in the same order, and `pair_count` is its exact size.
 type Selection { chosen: List<Candidate> = [], set: PairSet, pair_count: Size = 0 }
+
+spec fn Selection.rules(self) -> [Rule] { @chosen.map(candidate => candidate.rule) }
+
+// Whether `set` has the chosen rules' blocks, in the same order, and `pair_count` is the exact
+// number of their pairs, and within the budget.
+spec fn Selection.is_sound(self, goal: Goal) -> Bool {
+  is_set_of(@set, goal.table, @rules())
+    and @pair_count == described_pairs(goal.table, @rules()).size
+    and @pair_count <= goal.budget
+    and every candidate in @chosen { has_keys_of(goal.table, candidate.rule) }
+}
 
 // Lower is better.
 fn Selection.rank(self) -> (Int, Int, Int) {
@@ -48,10 +65,13 @@ fn found_by(chosen: [Candidate]) -> BitSet {
 }
 
 fn choose_greedily(goal: Goal, choices: [Candidate], fee: F64) -> Selection {
+  claim result.is_sound(goal)
+
   var selection = Selection { set: PairSet.new(goal.table.record_count) }
   var untried = List<read Candidate>()
   for candidate in choices { untried.push(candidate) }
   while selection.chosen.size < goal.options.max_rules {
+    invariant selection.is_sound(goal)
     decreases untried.size
 
     at = selection.best_next(untried, goal.budget, fee) else break
@@ -84,7 +104,15 @@ fn Selection.estimate_new_pairs(self, candidate: Candidate) -> Int {
 
 // Estimates only rank the candidates. This counts exactly.
 fn Selection.add_if_affordable(edit self, candidate: Candidate, goal: Goal) -> Bool {
+  proved require @is_sound(goal)
+  claim @is_sound(goal)
+  claim result
+    == (described_pairs(goal.table, (old self).rules() + [candidate.rule]).size <= goal.budget)
+  claim @rules() == if result { (old self).rules() + [candidate.rule] } else { (old self).rules() }
+
   blocks = blocks_of(candidate.rule, goal)
+  proof rule_adds_its_new_pairs(goal.table, @rules() + [candidate.rule], @chosen.size, blocks, @set)
+  proof blocks_are_in_the_table(goal.table, candidate.rule)
   new_pairs = @set.count_new(blocks, goal.budget - @pair_count) else return false
   @chosen.push(candidate)
   @set.add(blocks)
@@ -94,7 +122,12 @@ fn Selection.add_if_affordable(edit self, candidate: Candidate, goal: Goal) -> B
 
 // Drops each rule whose known matches the others all find, which frees its place and its pairs.
 fn Selection.drop_redundant(edit self, goal: Goal) {
+  proved require @is_sound(goal)
+  claim @is_sound(goal)
+
   for at in reverse 0..@chosen.size {
+    invariant @is_sound(goal)
+
     var others = found_by(@chosen[..at])
     others.add_all(found_by(@chosen[at + 1..]))
     if others.has_all(@chosen[at].found) { _ = @remove(at, goal) }
@@ -102,9 +135,15 @@ fn Selection.drop_redundant(edit self, goal: Goal) {
 }
 
 fn Selection.remove(edit self, at: Size, goal: Goal) -> Candidate {
+  proved require @is_sound(goal)
+  claim @is_sound(goal)
+  claim at < (old @chosen).size and result.rule == (old self).rules()[at]
+  claim @rules() == (old self).rules().without(at)
+
   candidate = @chosen.remove(at)
   @set.remove(at)
   blocks = blocks_of(candidate.rule, goal)
+  proof rule_adds_its_new_pairs(goal.table, (old self).rules(), at, blocks, @set)
   @pair_count -= @set.count_new(blocks, @pair_count) else panic("its pairs were in the count")
   candidate
 }
@@ -112,8 +151,13 @@ fn Selection.remove(edit self, at: Size, goal: Goal) -> Candidate {
 // Spends what's left of the budget on keeping blocks whole that would be cut. Their records agree
 // on every key that was tried, so they're likely duplicates even if no known match is among them.
 fn Selection.loosen_cuts(edit self, goal: Goal) {
+  proved require @is_sound(goal)
+  claim @is_sound(goal)
+
   // Each rule is taken from the front and put back at the end, so they keep their order.
   for _ in 0..@chosen.size {
+    invariant @is_sound(goal)
+
     original = @remove(0, goal)
     if not @add_looser(original, goal) and not @add_if_affordable(original, goal) {
       panic("the rule fitted before it was taken out")
@@ -125,9 +169,15 @@ fn Selection.loosen_cuts(edit self, goal: Goal) {
 
 // Adds a version of a rule that cuts fewer blocks and loses no known match, if one is affordable.
 fn Selection.add_looser(edit self, original: Candidate, goal: Goal) -> Bool {
+  proved require @is_sound(goal)
+  claim @is_sound(goal)
+  claim result or @rules() == (old self).rules()
+
   current = original.rule.max_block_size else return false
   uncut = blocks_of(Rule { ..original.rule, max_block_size: none }, goal)
   for limit in looser_limits(uncut, current, goal.options.max_block_size) {
+    invariant @is_sound(goal) and @rules() == (old self).rules()
+
     rule = Rule { ..original.rule, max_block_size: limit }
     blocks = blocks_of(rule, goal)
     found = matches.found_in(blocks, goal.known, goal.table.record_count)
@@ -157,5 +207,8 @@ fn looser_limits(uncut: Blocks, current: BlockSize, ceiling: BlockSize?) -> List
 }
 
 fn blocks_of(rule: Rule, goal: Goal) -> Blocks {
+  claim has_keys_of(goal.table, rule)
+  claim every record: Size { result.around(record) == block_of(goal.table, rule, record) }
+
   rule.blocks(goal.table) catch _ { panic("a candidate's keys come from the table") }
 }
