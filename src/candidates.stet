@@ -1,7 +1,7 @@
 // Lists the rules that a plan could use, with what each would find and cost.
 import bitset { BitSet }
 import ./blocks { Blocks }
-import ./goal { Goal }
+import ./goal { Goal, is_under }
 import ./keys { Column }
 import ./matches
 import ./pairs { Pair }
@@ -22,6 +22,10 @@ internal fn Candidate.new(take rule: Rule, blocks: Blocks, take found: BitSet) -
   Candidate { rule, pair_count: blocks.pair_count(), found, sample: blocks.sample(sample_size) }
 }
 
+internal spec fn are_allowed(candidates: [Candidate], goal: Goal) -> Bool {
+  every candidate in candidates { goal.options.allows(candidate.rule) }
+}
+
 // This estimates an overlap to within about 3% of the rule's pairs.
 const sample_size = 256
 
@@ -32,6 +36,8 @@ const lowest_limits: List<BlockSize> = [8, 4, 2]
 
 // Returns the candidates with the simplest first, so that those win ties.
 internal fn list(goal: Goal) -> List<Candidate> {
+  claim are_allowed(result, goal)
+
   var candidates = List<Candidate>()
   add_combinations(goal, [], 0, Blocks.of_all(goal.table.record_count), edit candidates)
   candidates.sort_by(candidate => complexity(candidate.rule))
@@ -51,9 +57,14 @@ fn add_combinations(
   blocks: Blocks,
   edit candidates: List<Candidate>,
 ) {
+  proved require keys.size < goal.options.max_keys_per_rule
+  proved require are_allowed(candidates, goal)
+  claim are_allowed(candidates, goal)
   decreases goal.table.columns.size - first_column
 
   for at in first_column..goal.table.columns.size {
+    invariant are_allowed(candidates, goal)
+
     column = goal.table.columns[at]
     narrowed = blocks.split(column)
 
@@ -65,6 +76,8 @@ fn add_combinations(
 
     combined = keys + [column.name]
     for lowest in lowest_limits {
+      invariant are_allowed(candidates, goal)
+
       if add_limits(goal, combined, narrowed, lowest, edit candidates) { break }
     }
 
@@ -85,10 +98,16 @@ fn add_limits(
   lowest: BlockSize,
   edit candidates: List<Candidate>,
 ) -> Bool {
+  proved require keys.size <= goal.options.max_keys_per_rule
+  proved require are_allowed(candidates, goal)
+  claim are_allowed(candidates, goal)
+
   limits = limits_to_try(lowest, blocks.largest(), goal.options.max_block_size)
   order = if limits[0] is some(limit) { splits.choose_order(goal, blocks, limit) } else { [] }
   var last_found = BitSet.new()
   for at, limit in limits {
+    invariant are_allowed(candidates, goal)
+
     (rule, parts) = subdivide(goal, keys, blocks, order, limit)
     if parts.pair_count() > goal.budget { return at > 0 }
 
@@ -104,6 +123,8 @@ fn add_limits(
 
 // Returns rising limits that each make some block oversized, and last the caller's own.
 fn limits_to_try(lowest: BlockSize, largest_block: Size, ceiling: BlockSize?) -> List<BlockSize?> {
+  claim every each in result { is_under(each, ceiling) }
+
   var limits = List<BlockSize?>(), limit = lowest
   while limit < min(largest_block, ceiling else largest_block) {
     limits.push(limit)
@@ -122,6 +143,9 @@ fn subdivide(
   order: [read Column],
   limit: BlockSize?,
 ) -> (Rule, Blocks) {
+  proved require is_under(limit, goal.options.max_block_size)
+  claim result.0.keys == keys and is_under(result.0.max_block_size, goal.options.max_block_size)
+
   var rule = Rule { keys, max_block_size: goal.options.max_block_size }
   above = limit else return (rule, blocks)
 

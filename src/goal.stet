@@ -1,7 +1,7 @@
 // What the learner is asked for.
 import ./keys { KeyTable }
 import ./pairs { Pair }
-import ./rules { BlockSize }
+import ./rules { BlockSize, Rule }
 
 pub type Count = Size where it >= 1
 
@@ -14,6 +14,16 @@ pub data Options {
   // No block may be larger than this. Whether or not it's set, a rule gets a lower limit of its own
   // if that makes better use of the budget.
   max_block_size: BlockSize? = none,
+}
+
+// Whether a rule has few enough keys, and cuts its blocks at the ceiling or below it.
+pub spec fn Options.allows(self, rule: Rule) -> Bool {
+  rule.keys.size <= @max_keys_per_rule and is_under(rule.max_block_size, @max_block_size)
+}
+
+pub spec fn is_under(limit: BlockSize?, ceiling: BlockSize?) -> Bool {
+  highest = ceiling else return true
+  limit is some(size) and size <= highest
 }
 
 // `known` has been normalized.

@@ -59,6 +59,10 @@ pub fn Plan.learn(
 ) -> Plan fails PlanError {
   claim if succeeds { result.budget == budget and result.reports_misses_of(known) }
   claim if succeeds { result.follows_its_rules(table) }
+  claim if succeeds {
+    result.rules.size <= options.max_rules and every rule in result.rules { options.allows(rule) }
+  }
+
   claim fails
     == (known.is_empty() or known.any(pair => matches.is_invalid(pair, table.record_count)))
 

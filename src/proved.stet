@@ -90,6 +90,31 @@ pub fn learned_rules_are_followed(
   (plan.rules, plan.pairs().list())
 }
 
+// No learned rule makes a block that's larger than the caller's ceiling.
+pub fn learning_keeps_under_the_ceiling(
+  table: KeyTable,
+  known: [Pair],
+  budget: Size,
+  options: Options,
+) -> List<Rule> {
+  claim if succeeds and options.max_block_size is some(ceiling) {
+    every rule in result {
+      every record: Size { block_of(table, rule, record).size <= ceiling }
+    }
+  }
+
+  rules = Plan.learn(table, known, budget, options).rules
+  prove every rule in rules {
+    every record: Size {
+      if rule.max_block_size is some(limit) { block_of(table, rule, record).size <= limit }
+    }
+  } by {
+    no_block_is_oversized(table, rule, record)
+  }
+
+  rules
+}
+
 // Only a split or a cut can part two records that agree on a rule's keys.
 pub proof fn agreeing_records_are_paired(table: KeyTable, rules: [Rule], rule: Rule, pair: Pair) {
   require rules.has(rule), rule.split is none, rule.max_block_size is none

@@ -7,9 +7,9 @@
 // fees.
 import bitset { BitSet }
 import ./blocks { Blocks }
-import ./candidates { Candidate }
+import ./candidates { Candidate, are_allowed }
 import ./counting { rule_adds_its_new_pairs }
-import ./goal { Goal }
+import ./goal { Goal, is_under }
 import ./matches
 import ./meaning { block_of, blocks_are_in_the_table, has_keys_of, is_set_of, described_pairs }
 import ./pairs { PairSet }
@@ -18,7 +18,8 @@ import ./rules { BlockSize, Rule }
 // Returns rules that make at most the budget's number of pairs between them.
 internal fn choose_rules(goal: Goal) -> List<Rule> {
   claim described_pairs(goal.table, result).size <= goal.budget
-  claim every rule in result { has_keys_of(goal.table, rule) }
+  claim every rule in result { has_keys_of(goal.table, rule) and goal.options.allows(rule) }
+  claim result.size <= goal.options.max_rules
 
   choices = candidates.list(goal)
   dearest = choices.map(candidate => candidate.pair_count).max() else return []
@@ -44,13 +45,14 @@ type Selection { chosen: List<Candidate> = [], set: PairSet, pair_count: Size = 
 
 spec fn Selection.rules(self) -> [Rule] { @chosen.map(candidate => candidate.rule) }
 
-// Whether `set` has the chosen rules' blocks, in the same order, and `pair_count` is the exact
-// number of their pairs, and within the budget.
+// Whether `set` has the chosen rules' blocks, in the same order, `pair_count` is the exact number
+// of their pairs, and they keep to the budget and the options.
 spec fn Selection.is_sound(self, goal: Goal) -> Bool {
   is_set_of(@set, goal.table, @rules())
     and @pair_count == described_pairs(goal.table, @rules()).size
     and @pair_count <= goal.budget
-    and every candidate in @chosen { has_keys_of(goal.table, candidate.rule) }
+    and @chosen.size <= goal.options.max_rules
+    and every rule in @rules() { has_keys_of(goal.table, rule) and goal.options.allows(rule) }
 }
 
 // Lower is better.
@@ -65,6 +67,7 @@ fn found_by(chosen: [Candidate]) -> BitSet {
 }
 
 fn choose_greedily(goal: Goal, choices: [Candidate], fee: F64) -> Selection {
+  proved require are_allowed(choices, goal)
   claim result.is_sound(goal)
 
   var selection = Selection { set: PairSet.new(goal.table.record_count) }
@@ -72,6 +75,7 @@ fn choose_greedily(goal: Goal, choices: [Candidate], fee: F64) -> Selection {
   for candidate in choices { untried.push(candidate) }
   while selection.chosen.size < goal.options.max_rules {
     invariant selection.is_sound(goal)
+    invariant every candidate in untried { goal.options.allows(candidate.rule) }
     decreases untried.size
 
     at = selection.best_next(untried, goal.budget, fee) else break
@@ -104,6 +108,7 @@ fn Selection.estimate_new_pairs(self, candidate: Candidate) -> Int {
 
 // Estimates only rank the candidates. This counts exactly.
 fn Selection.add_if_affordable(edit self, candidate: Candidate, goal: Goal) -> Bool {
+  proved require @chosen.size < goal.options.max_rules and goal.options.allows(candidate.rule)
   proved require @is_sound(goal)
   claim @is_sound(goal)
   claim result
@@ -169,6 +174,7 @@ fn Selection.loosen_cuts(edit self, goal: Goal) {
 
 // Adds a version of a rule that cuts fewer blocks and loses no known match, if one is affordable.
 fn Selection.add_looser(edit self, original: Candidate, goal: Goal) -> Bool {
+  proved require @chosen.size < goal.options.max_rules and goal.options.allows(original.rule)
   proved require @is_sound(goal)
   claim @is_sound(goal)
   claim result or @rules() == (old self).rules()
@@ -193,6 +199,8 @@ fn Selection.add_looser(edit self, original: Candidate, goal: Goal) -> Bool {
 // Returns falling limits that each keep some block whole that `current` cuts. Each is at most half
 // of the one before, so that there are few to try.
 fn looser_limits(uncut: Blocks, current: BlockSize, ceiling: BlockSize?) -> List<BlockSize?> {
+  claim every limit in result { is_under(limit, ceiling) }
+
   oversized = uncut.larger_than(current)
   sizes = List.filled_by(oversized.count(), at => oversized.block(at).size).sorted()
   largest = sizes.last() else return []
