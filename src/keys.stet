@@ -23,16 +23,28 @@ pub DuplicateKey is Shown {
   fn text(self) -> Text { "there's already a key named \"{@name}\"" }
 }
 
-pub fn KeyTable.new(record_count: Size) -> KeyTable { KeyTable { record_count, columns: [] } }
+pub fn KeyTable.new(record_count: Size) -> KeyTable {
+  claim result.record_count == record_count and every name: Text { not result.has_key(name) }
+
+  KeyTable { record_count, columns: [] }
+}
 
 // Adds a key, whose value for each record is what `value_of` returns for that record's position.
 // A value that's none, empty or only whitespace is missing. Others are compared byte for byte.
 pub fn KeyTable.add<E>(edit self, name: Str, value_of: fn(Size) -> Text? fails E)
     fails DuplicateKey | E {
+  claim if fails { identical(self, old self) }
+  claim if (old self).has_key(name) { fails DuplicateKey }
+
   if @find(name) is not none { fail DuplicateKey { name } }
 
   var known = Map<Text, Code>(), codes = List<Code>()
   for record in 0..@record_count {
+    invariant codes.size == record and is_numbered(known)
+    invariant every done, code in codes {
+      if value_of(done) returns given { is_code_of(code, given, known) }
+    }
+
     if value_of(record) is some(value) and not value.is_blank() {
       codes.push(known.get_or_insert(value, known.size))
     } else {
@@ -41,6 +53,21 @@ pub fn KeyTable.add<E>(edit self, name: Str, value_of: fn(Size) -> Text? fails E
   }
 
   @columns.push(Column { name, codes, code_count: known.size })
+}
+
+// Whether each value has a code of its own, and the next one is free.
+spec fn is_numbered(known: Map<Text, Code>) -> Bool {
+  every value, code in known {
+    0 <= code < known.size and every other, its_code in known { other == value or its_code != code }
+  }
+}
+
+spec fn is_code_of(code: Code, given: Text?, known: Map<Text, Code>) -> Bool {
+  if given is some(value) and not value.is_blank() {
+    known.get(value) == code
+  } else {
+    code == missing
+  }
 }
 
 // Returns the position of the column that has this name.

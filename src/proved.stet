@@ -8,6 +8,35 @@ import ./partition { runs_are_short }
 import ./plan { Plan }
 import ./rules { Rule }
 
+// Two records agree on a key just when the caller gave both the same value, and it isn't missing.
+// Adding a key leaves the others alone.
+pub fn keys_agree_as_given(edit table: KeyTable, name: Str, values: [Text?]) {
+  require values.size == table.record_count
+  claim fails == (old table).has_key(name)
+  claim table.record_count == values.size and table.has_key(name)
+  claim if succeeds {
+    every a, value in values {
+      every b, other in values {
+        table.agree_on(name, a, b)
+          == (value is some(text) and not text.is_blank() and other == value)
+      }
+    }
+  }
+
+  claim every key: Text {
+    key == name or table.has_key(key) == (old table).has_key(key)
+  }
+
+  claim every key: Text {
+    key == name or every pair: Pair {
+      table.agree_on(key, pair.first, pair.second)
+        == (old table).agree_on(key, pair.first, pair.second)
+    }
+  }
+
+  table.add(name, record => values[record])
+}
+
 // No pair comes twice, either way round, and no record is paired with itself.
 pub fn each_pair_comes_once(plan: Plan) -> List<Pair> {
   claim every pair in result { pair.first < pair.second }
