@@ -23,7 +23,7 @@ internal fn Candidate.new(take rule: Rule, blocks: Blocks, take found: BitSet) -
 }
 
 internal spec fn are_allowed(candidates: [Candidate], goal: Goal) -> Bool {
-  every candidate in candidates { goal.options.allows(candidate.rule) }
+  every candidate in candidates { goal.allows(candidate.rule) }
 }
 
 // This estimates an overlap to within about 3% of the rule's pairs.
@@ -57,6 +57,7 @@ fn add_combinations(
   blocks: Blocks,
   edit candidates: List<Candidate>,
 ) {
+  proved require every name in keys { goal.table.has_key(name) }
   proved require keys.size < goal.options.max_keys_per_rule
   proved require are_allowed(candidates, goal)
   claim are_allowed(candidates, goal)
@@ -98,6 +99,7 @@ fn add_limits(
   lowest: BlockSize,
   edit candidates: List<Candidate>,
 ) -> Bool {
+  proved require every name in keys { goal.table.has_key(name) }
   proved require keys.size <= goal.options.max_keys_per_rule
   proved require are_allowed(candidates, goal)
   claim are_allowed(candidates, goal)
@@ -143,8 +145,11 @@ fn subdivide(
   order: [read Column],
   limit: BlockSize?,
 ) -> (Rule, Blocks) {
+  proved require every name in keys { goal.table.has_key(name) }
+  proved require keys.size <= goal.options.max_keys_per_rule
+  proved require every column in order { goal.table.has_key(column.name) }
   proved require is_under(limit, goal.options.max_block_size)
-  claim result.0.keys == keys and is_under(result.0.max_block_size, goal.options.max_block_size)
+  claim goal.allows(result.0)
 
   var rule = Rule { keys, max_block_size: goal.options.max_block_size }
   above = limit else return (rule, blocks)

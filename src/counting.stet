@@ -98,6 +98,19 @@ internal proof fn rule_adds_its_new_pairs(
   sizes_add_up(others.list(), added, described_pairs(table, rules))
 }
 
+// Moving the first rule to the end leaves the pairs as they were.
+internal proof fn order_is_ignored(table: KeyTable, rules: [Rule]) {
+  require rules.size > 0
+  claim described_pairs(table, rules.without(0) + [rules[0]]) == described_pairs(table, rules)
+
+  moved = rules.without(0) + [rules[0]]
+  filter_same(
+    all_pairs(table.record_count),
+    pair => any rule in moved { joins(table, rule, pair) },
+    pair => any rule in rules { joins(table, rule, pair) },
+  )
+}
+
 proof fn one_more_rule(table: KeyTable, rules: [Rule], at: Int) {
   require 0 <= at < rules.size
   claim are_distinct(described_pairs(table, rules))

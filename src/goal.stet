@@ -1,5 +1,6 @@
 // What the learner is asked for.
 import ./keys { KeyTable }
+import ./meaning { has_keys_of }
 import ./pairs { Pair }
 import ./rules { BlockSize, Rule }
 
@@ -28,3 +29,7 @@ pub spec fn is_under(limit: BlockSize?, ceiling: BlockSize?) -> Bool {
 
 // `known` has been normalized.
 internal data Goal { table: read KeyTable, known: [Pair], budget: Size, options: Options }
+
+internal spec fn Goal.allows(self, rule: Rule) -> Bool {
+  has_keys_of(@table, rule) and @options.allows(rule)
+}

@@ -8,7 +8,7 @@
 import bitset { BitSet }
 import ./blocks { Blocks }
 import ./candidates { Candidate, are_allowed }
-import ./counting { rule_adds_its_new_pairs }
+import ./counting { order_is_ignored, rule_adds_its_new_pairs }
 import ./goal { Goal, is_under }
 import ./matches
 import ./meaning { block_of, blocks_are_in_the_table, has_keys_of, is_set_of, described_pairs }
@@ -18,7 +18,7 @@ import ./rules { BlockSize, Rule }
 // Returns rules that make at most the budget's number of pairs between them.
 internal fn choose_rules(goal: Goal) -> List<Rule> {
   claim described_pairs(goal.table, result).size <= goal.budget
-  claim every rule in result { has_keys_of(goal.table, rule) and goal.options.allows(rule) }
+  claim every rule in result { goal.allows(rule) }
   claim result.size <= goal.options.max_rules
 
   choices = candidates.list(goal)
@@ -52,7 +52,7 @@ spec fn Selection.is_sound(self, goal: Goal) -> Bool {
     and @pair_count == described_pairs(goal.table, @rules()).size
     and @pair_count <= goal.budget
     and @chosen.size <= goal.options.max_rules
-    and every rule in @rules() { has_keys_of(goal.table, rule) and goal.options.allows(rule) }
+    and every rule in @rules() { goal.allows(rule) }
 }
 
 // Lower is better.
@@ -75,7 +75,7 @@ fn choose_greedily(goal: Goal, choices: [Candidate], fee: F64) -> Selection {
   for candidate in choices { untried.push(candidate) }
   while selection.chosen.size < goal.options.max_rules {
     invariant selection.is_sound(goal)
-    invariant every candidate in untried { goal.options.allows(candidate.rule) }
+    invariant every candidate in untried { goal.allows(candidate.rule) }
     decreases untried.size
 
     at = selection.best_next(untried, goal.budget, fee) else break
@@ -108,7 +108,7 @@ fn Selection.estimate_new_pairs(self, candidate: Candidate) -> Int {
 
 // Estimates only rank the candidates. This counts exactly.
 fn Selection.add_if_affordable(edit self, candidate: Candidate, goal: Goal) -> Bool {
-  proved require @chosen.size < goal.options.max_rules and goal.options.allows(candidate.rule)
+  proved require @chosen.size < goal.options.max_rules and goal.allows(candidate.rule)
   proved require @is_sound(goal)
   claim @is_sound(goal)
   claim result
@@ -149,7 +149,7 @@ fn Selection.remove(edit self, at: Size, goal: Goal) -> Candidate {
   @set.remove(at)
   blocks = blocks_of(candidate.rule, goal)
   proof rule_adds_its_new_pairs(goal.table, (old self).rules(), at, blocks, @set)
-  @pair_count -= @set.count_new(blocks, @pair_count) else panic("its pairs were in the count")
+  @pair_count -= @set.count_new(blocks, @pair_count) else impossible("its pairs were in the count")
   candidate
 }
 
@@ -161,11 +161,12 @@ fn Selection.loosen_cuts(edit self, goal: Goal) {
 
   // Each rule is taken from the front and put back at the end, so they keep their order.
   for _ in 0..@chosen.size {
-    invariant @is_sound(goal)
+    invariant @is_sound(goal) and @chosen.size == (old @chosen).size
 
+    proof order_is_ignored(goal.table, @rules())
     original = @remove(0, goal)
     if not @add_looser(original, goal) and not @add_if_affordable(original, goal) {
-      panic("the rule fitted before it was taken out")
+      impossible("the rule fitted before it was taken out")
     }
   }
 
@@ -174,10 +175,10 @@ fn Selection.loosen_cuts(edit self, goal: Goal) {
 
 // Adds a version of a rule that cuts fewer blocks and loses no known match, if one is affordable.
 fn Selection.add_looser(edit self, original: Candidate, goal: Goal) -> Bool {
-  proved require @chosen.size < goal.options.max_rules and goal.options.allows(original.rule)
+  proved require @chosen.size < goal.options.max_rules and goal.allows(original.rule)
   proved require @is_sound(goal)
   claim @is_sound(goal)
-  claim result or @rules() == (old self).rules()
+  claim if result { @chosen.size == (old @chosen).size + 1 } else { @rules() == (old self).rules() }
 
   current = original.rule.max_block_size else return false
   uncut = blocks_of(Rule { ..original.rule, max_block_size: none }, goal)
@@ -215,8 +216,15 @@ fn looser_limits(uncut: Blocks, current: BlockSize, ceiling: BlockSize?) -> List
 }
 
 fn blocks_of(rule: Rule, goal: Goal) -> Blocks {
-  claim has_keys_of(goal.table, rule)
+  proved require has_keys_of(goal.table, rule)
   claim every record: Size { result.around(record) == block_of(goal.table, rule, record) }
 
-  rule.blocks(goal.table) catch _ { panic("a candidate's keys come from the table") }
+  rule.blocks(goal.table) catch _ { impossible("a candidate's keys come from the table") }
+}
+
+// Each call has to be proved unreachable.
+fn impossible(why: Str) -> never {
+  proved require false
+
+  panic("{why}")
 }

@@ -9,6 +9,7 @@ import ./pairs { Pair }
 // records, or when no key would do better than cutting them.
 internal fn choose_order(goal: Goal, blocks: Blocks, limit: Size) -> List<read Column> {
   from goal
+  claim every column in result { goal.table.has_key(column.name) }
 
   var order = List<read Column>(), unused = List<read Column>()
   for column in goal.table.columns { unused.push(column) }
