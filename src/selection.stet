@@ -159,6 +159,22 @@ fn Selection.loosen_cuts(edit self, goal: Goal) {
   proved require @is_sound(goal)
   claim @is_sound(goal)
 
+  // A looser rule may make another redundant, and dropping that frees pairs for another round.
+  loop {
+    invariant @is_sound(goal)
+    decreases @chosen.size
+
+    rule_count = @chosen.size
+    @loosen_each(goal)
+    @drop_redundant(goal)
+    if @chosen.size >= rule_count { return }
+  }
+}
+
+fn Selection.loosen_each(edit self, goal: Goal) {
+  proved require @is_sound(goal)
+  claim @is_sound(goal)
+
   // Each rule is taken from the front and put back at the end, so they keep their order.
   for _ in 0..@chosen.size {
     invariant @is_sound(goal) and @chosen.size == (old @chosen).size
@@ -169,8 +185,6 @@ fn Selection.loosen_cuts(edit self, goal: Goal) {
       impossible("the rule fitted before it was taken out")
     }
   }
-
-  @drop_redundant(goal)
 }
 
 // Adds a version of a rule that cuts fewer blocks and loses no known match, if one is affordable.

@@ -1,4 +1,4 @@
-import blocking { Options, Pair, Plan, Rule }
+import blocking { KeyTable, Options, Pair, Plan, Rule }
 import ./model { Records }
 
 type Few = Int where 1 <= it <= 3
@@ -84,4 +84,44 @@ test "learning needs known matches that exist" {
   table = model.table_of<3>([[:x, :x, :x]])
   expect Plan.learn(table, [], 100) fails :no_known_matches
   expect Plan.learn(table, first_two, 100) fails :no_such_record(_)
+}
+
+// Gives each run of records, from its start up to its end, a value of its own.
+fn add_runs(edit table: KeyTable, name: Str, runs: [(Int, Int)]) {
+  table.add(name, record => {
+    runs.find_where(((start, end)) => start <= record < end).map(run => "{run}")
+  })
+}
+
+test "the pairs of a rule that's dropped at the end are spent on keeping blocks whole" {
+  var table = KeyTable.new(67)
+
+  // Keeping the 14 records from 2 on whole costs 49 more pairs than cutting them.
+  add_runs(edit table, "a", [(0, 2), (2, 16)])
+
+  // The key d splits b's block of 16, and keeping its block of 12 whole costs 36 more pairs.
+  add_runs(edit table, "b", [(16, 18), (18, 34), (34, 46)])
+  table.add("d", record => if record < 16 {
+    none
+  } else if 18 <= record < 20 {
+    "x"
+  } else if 34 <= record < 46 or record >= 63 {
+    "y"
+  } else {
+    "{record}"
+  })
+
+  // This costs 84 pairs, and is needed only while that block is cut between 39 and 40.
+  add_runs(edit table, "c", [(39, 47), (47, 55), (55, 63)])
+
+  known = [0, 2, 3, 4, 5, 6, 7, 9, 10, 11, 16, 18, 34, 35, 36, 37, 39].map(first => Pair {
+    first,
+    second: first + 1,
+  })
+
+  // There's no room to keep a's block whole until b's is whole and c has been dropped.
+  plan = Plan.learn(table, known, 190, Options { max_keys_per_rule: 1 })
+  expect plan.rules.map(rule => "{rule}")
+    == ["same a", "same b, splitting blocks of more than 8 by d"]
+  expect plan.pair_count == 160 and plan.missed.is_empty()
 }
