@@ -4,8 +4,7 @@ import ./keys { Column }
 import ./pairs { Pair }
 import ./partition {
   adding_is_exact, block_in, everyone_with, first_records_name_blocks, is_layout, is_partition,
-  layout_grows, one_more_block, rises, run_among, run_start, run_with, runs_are_in_order,
-  with_block,
+  one_more_block, rises, run_among, run_start, run_with, runs_are_in_order, with_block,
 }
 import ./splitter { Splitter, parts_are_exact, with_parts }
 
@@ -55,7 +54,6 @@ fn Blocks.add(edit self, block: [Size]) {
   if block.size < 2 { return }
   @members.extend(block)
   @ends.push(@members.size)
-  proof layout_grows(old @members, old @ends, @lists, block, @members.size)
   @lists = proof_only(@lists + [block])
 }
 

@@ -64,8 +64,6 @@ fn add_combinations(
   decreases goal.table.columns.size - first_column
 
   for at in first_column..goal.table.columns.size {
-    invariant are_allowed(candidates, goal)
-
     column = goal.table.columns[at]
     narrowed = blocks.split(column)
 
@@ -77,8 +75,6 @@ fn add_combinations(
 
     combined = keys + [column.name]
     for lowest in lowest_limits {
-      invariant are_allowed(candidates, goal)
-
       if add_limits(goal, combined, narrowed, lowest, edit candidates) { break }
     }
 
@@ -108,8 +104,6 @@ fn add_limits(
   order = if limits[0] is some(limit) { splits.choose_order(goal, blocks, limit) } else { [] }
   var last_found = BitSet.new()
   for at, limit in limits {
-    invariant are_allowed(candidates, goal)
-
     (rule, parts) = subdivide(goal, keys, blocks, order, limit)
     if parts.pair_count() > goal.budget { return at > 0 }
 

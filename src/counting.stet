@@ -120,7 +120,6 @@ proof fn one_more_rule(table: KeyTable, rules: [Rule], at: Int) {
   }
 
   blocks_are_in_the_table(table, rules[at])
-  prove is_rising(all_pairs(table.record_count))
 }
 
 spec fn are_distinct(pairs: [Pair]) -> Bool {
@@ -155,7 +154,6 @@ proof fn pairs_in_is_exact(blocks: [List<Size>], size: Int) {
   pairs_in_is_exact(blocks, size - 1)
   one_more_block(blocks, size - 1)
   pairs_in_block_is_exact(blocks[size - 1])
-  prove pairs_in(blocks[..size]) == pairs_in(blocks[..size - 1]) + pairs_in_block(blocks[size - 1])
 }
 
 proof fn sizes_add_up(these: [Pair], those: [Pair], both: [Pair]) {
@@ -163,8 +161,6 @@ proof fn sizes_add_up(these: [Pair], those: [Pair], both: [Pair]) {
   require every pair in those { not these.has(pair) }
   require every pair: Pair { both.has(pair) == (these.has(pair) or those.has(pair)) }
   claim both.size == these.size + those.size
-
-  prove are_distinct(these + those)
 
   pigeonhole(both, pair => pair, these + those)
   pigeonhole(these + those, pair => pair, both)

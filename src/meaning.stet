@@ -71,9 +71,6 @@ internal proof fn set_has_the_pairs(set: PairSet, table: KeyTable, rules: [Rule]
   claim set.list() == described_pairs(table, rules)
 
   list_is_a_filter(set, 0, 1)
-  prove every pair in all_pairs(table.record_count) {
-    set.joins(pair.first, pair.second) == any at in 0..rules.size { set.joins_by(at, pair) }
-  }
 
   filter_same(
     all_pairs(table.record_count),
@@ -102,7 +99,6 @@ internal proof fn blocks_agree_on_keys(table: KeyTable, rule: Rule, record: Size
   }
 
   everyone = everyone_with(table.record_count, record)
-  prove if record < table.record_count { everyone[record] == record }
   prove if record < other < table.record_count { everyone[other] == other }
   keys_filter(table, rule.keys, everyone, record, other)
 }

@@ -37,6 +37,7 @@ internal fn Grouping.new(blocks: Blocks, record_count: Size) -> Grouping {
   var successors = List.filled(record_count, record_count)
   var earliest = List.filled(record_count, record_count)
   for record in reverse 0..record_count {
+    // The records are linked from the last one back, so each one's successor has been seen.
     invariant every done in record..record_count { is_next(leaders, done, done, successors[done]) }
     invariant every leader, next in earliest {
       record <= next <= record_count

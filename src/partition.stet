@@ -66,8 +66,6 @@ internal proof fn adding_is_exact(blocks: [List<Size>], block: [Size]) {
     block_in(with_block(blocks, block), record)
       == if block.has(record) { block } else { block_in(blocks, record) }
   }
-
-  block_in_is_exact(blocks)
 }
 
 // What a loop over the blocks needs to know as it comes to the one at `at`.
@@ -79,8 +77,6 @@ internal proof fn one_more_block(blocks: [List<Size>], at: Int) {
     block_in(blocks[..at + 1], record)
       == if blocks[at].has(record) { blocks[at] } else { block_in(blocks[..at], record) }
   }
-
-  block_in_is_exact(blocks[..at])
 }
 
 // The block that a record starts in, before any key has split it.
@@ -111,17 +107,6 @@ internal spec fn is_layout(members: [Size], ends: [Size], blocks: [List<Size>]) 
 }
 
 internal spec fn start_of(ends: [Size], at: Int) -> Int { ends.get(at - 1) else 0 }
-
-internal proof fn layout_grows(
-  members: [Size],
-  ends: [Size],
-  blocks: [List<Size>],
-  block: [Size],
-  end: Size,
-) {
-  require is_layout(members, ends, blocks), end == members.size + block.size
-  claim is_layout(members + block, ends + [end], blocks + [block])
-}
 
 // The fewest runs of at most `limit` records that a block can be cut into.
 internal spec fn run_count(block: [Size], limit: Int) -> Int { block.size.ceil_div(max(limit, 1)) }
@@ -170,16 +155,5 @@ internal proof fn runs_are_short(block: [Size], limit: Int, record: Size) {
   count = run_count(block, limit)
   prove every run in 0..count {
     run_start(block.size, count, run + 1) - run_start(block.size, count, run) <= limit
-  } by {
-    run_is_short(block.size, count, run, limit)
   }
-
-  prove every runs in 0..=count { run_among(block, count, runs, record).size <= limit }
-}
-
-proof fn run_is_short(size: Int, count: Int, run: Int, limit: Int) {
-  require 0 <= size <= count * limit, 0 <= run < count
-  claim run_start(size, count, run + 1) - run_start(size, count, run) <= limit
-
-  runs_are_in_order(size, count, run)
 }

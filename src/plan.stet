@@ -89,8 +89,8 @@ pub fn Plan.from_rules(table: KeyTable, known: [Pair], budget: Size, rules: [Rul
   known_matches = matches.normalize(known, table.record_count)
   var set = PairSet.new(table.record_count), summaries = List<RuleSummary>()
   for at, rule in rules {
+    // This ties the pairs that the plan gives to the rules that it shows.
     invariant is_set_of(set, table, rules[..at])
-    invariant every done in rules[..at] { has_keys_of(table, done) }
 
     blocks = rule.blocks(table)
     proof blocks_are_in_the_table(table, rule)

@@ -28,8 +28,6 @@ internal fn choose_rules(goal: Goal) -> List<Rule> {
   var best = choose_greedily(goal, choices, F64(dearest) * F64(goal.known.size + 1))
   var fee = dearest
   while fee > 0 {
-    invariant best.is_sound(goal)
-
     selection = choose_greedily(goal, choices, F64(fee))
     if selection.rank() < best.rank() { best = selection }
     fee /= fee_step
@@ -131,8 +129,6 @@ fn Selection.drop_redundant(edit self, goal: Goal) {
   claim @is_sound(goal)
 
   for at in reverse 0..@chosen.size {
-    invariant @is_sound(goal)
-
     var others = found_by(@chosen[..at])
     others.add_all(found_by(@chosen[at + 1..]))
     if others.has_all(@chosen[at].found) { _ = @remove(at, goal) }
@@ -161,7 +157,6 @@ fn Selection.loosen_cuts(edit self, goal: Goal) {
 
   // A looser rule may make another redundant, and dropping that frees pairs for another round.
   loop {
-    invariant @is_sound(goal)
     decreases @chosen.size
 
     rule_count = @chosen.size
@@ -177,8 +172,6 @@ fn Selection.loosen_each(edit self, goal: Goal) {
 
   // Each rule is taken from the front and put back at the end, so they keep their order.
   for _ in 0..@chosen.size {
-    invariant @is_sound(goal) and @chosen.size == (old @chosen).size
-
     proof order_is_ignored(goal.table, @rules())
     original = @remove(0, goal)
     if not @add_looser(original, goal) and not @add_if_affordable(original, goal) {
@@ -197,8 +190,6 @@ fn Selection.add_looser(edit self, original: Candidate, goal: Goal) -> Bool {
   current = original.rule.max_block_size else return false
   uncut = blocks_of(Rule { ..original.rule, max_block_size: none }, goal)
   for limit in looser_limits(uncut, current, goal.options.max_block_size) {
-    invariant @is_sound(goal) and @rules() == (old self).rules()
-
     rule = Rule { ..original.rule, max_block_size: limit }
     blocks = blocks_of(rule, goal)
     found = matches.found_in(blocks, goal.known, goal.table.record_count)

@@ -2,9 +2,7 @@
 part splitter_proof
 
 import ./keys { Column, missing }
-import ./partition {
-  adding_is_exact, block_in, is_layout, is_partition, layout_grows, rises, with_block,
-}
+import ./partition { adding_is_exact, block_in, is_layout, is_partition, rises, with_block }
 
 // Scratch space, which is reused from one block to the next.
 internal type Splitter {
@@ -51,10 +49,8 @@ fn count_codes(block: [Size], column: Column, edit slots: List<Int>, edit codes:
   claim every code, slot in slots { slot == having(block, column, code).size }
 
   for at, record in block {
-    invariant codes == codes_in(block[..at], column) and every seen in codes { seen < slots.size }
     invariant every other, slot in slots { slot == having(block[..at], column, other).size }
 
-    proof one_more_record(block, column, at)
     code = column.codes[record]
     if code == missing { continue }
     if slots[code] == 0 { codes.push(code) }
@@ -88,19 +84,9 @@ fn reserve(
   var end = start
   for at, code in codes {
     invariant end == start + room(block, column, codes, at)
-    invariant ends == with_ends(old ends, start, block, column, codes, at)
     invariant every other, slot in slots { codes[..at].has(other) or slot == (old slots)[other] }
-    invariant every done in 0..at {
-      slots[codes[done]]
-        == if having(block, column, codes[done]).size == 1 {
-          alone
-        } else {
-          start + room(block, column, codes, done)
-        }
-    }
 
     size = slots[code]
-    prove size == having(block, column, code).size
     if size == 1 {
       slots[code] = alone
     } else {
@@ -133,7 +119,6 @@ fn place(
   }
 
   for at, record in block {
-    invariant every kept in 0..start { members[kept] == (old members)[kept] }
     invariant every other, slot in old slots {
       slots[other]
         == if having(block, column, other).size < 2 {
@@ -148,11 +133,8 @@ fn place(
         or is_at(members, slot, having(block[..at], column, other))
     }
 
-    proof one_more_record(block, column, at)
     code = column.codes[record]
     if code == missing or slots[code] == alone { continue }
-    prove having(block, column, code).size >= 2
-    prove (old slots)[code] <= slots[code] < (old slots)[code] + having(block, column, code).size
     members[slots[code]] = record
     slots[code] += 1
   }

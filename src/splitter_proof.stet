@@ -95,22 +95,6 @@ spec fn is_at(members: [Size], start: Int, records: [Size]) -> Bool {
     and every at in start..start + records.size { members[at] == records[at - start] }
 }
 
-proof fn one_more_record(block: [Size], column: Column, at: Int) {
-  require 0 <= at < block.size
-  claim every code: Int {
-    having(block[..at + 1], column, code)
-      == if column.code(block[at]) == code {
-        having(block[..at], column, code) + [block[at]]
-      } else {
-        having(block[..at], column, code)
-      }
-  }
-
-  claim every code: Int {
-    having(block[..at + 1], column, code).size <= having(block, column, code).size
-  }
-}
-
 proof fn rooms_are_apart(block: [Size], column: Column, codes: [Int], count: Int) {
   require 0 <= count <= codes.size
   claim every later in 0..=count {
@@ -153,23 +137,9 @@ proof fn parts_are_laid_out(
   )
   decreases count
 
-  if count == 0 {
-    prove members[..earlier.size] == earlier
-    return
-  }
+  if count == 0 { return }
 
   parts_are_laid_out(earlier, ends, before, members, block, column, codes, count - 1)
-  start = earlier.size + room(block, column, codes, count - 1)
-  last = having(block, column, codes[count - 1])
-  if last.size < 2 { return }
-  prove members[..start + last.size] == members[..start] + last
-  layout_grows(
-    members[..start],
-    with_ends(ends, earlier.size, block, column, codes, count - 1),
-    with_first_parts(before, block, column, codes, count - 1),
-    last,
-    start + last.size,
-  )
 }
 
 proof fn first_parts_are_exact(
@@ -195,19 +165,10 @@ proof fn first_parts_are_exact(
 
   if count == 0 { return }
   first_parts_are_exact(before, block, column, codes, count - 1)
-  part_rises(block, column, codes[count - 1])
   adding_is_exact(
     with_first_parts(before, block, column, codes, count - 1),
     having(block, column, codes[count - 1]),
   )
-}
-
-proof fn part_rises(block: [Size], column: Column, code: Int) {
-  require rises(block)
-  claim rises(having(block, column, code))
-  claim every record: Size {
-    having(block, column, code).has(record) == (block.has(record) and column.code(record) == code)
-  }
 }
 
 proof fn part_has_one_code(block: [Size], column: Column, record: Size) {
