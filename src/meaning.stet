@@ -103,6 +103,25 @@ internal proof fn blocks_agree_on_keys(table: KeyTable, rule: Rule, record: Size
   keys_filter(table, rule.keys, everyone, record, other)
 }
 
+// No key brings back a record that the first `count` of them have split off.
+internal proof fn splits_only_narrow(
+  table: KeyTable,
+  names: [Text],
+  count: Int,
+  above: Int,
+  block: [Size],
+  record: Size,
+) {
+  require 0 <= count <= names.size
+  claim every other in split_by(table, names, above, block, record) {
+    split_by(table, names[..count], above, block, record).has(other)
+  }
+
+  if count < names.size {
+    splits_only_narrow(table, names[..names.size - 1], count, above, block, record)
+  }
+}
+
 proof fn keys_filter(table: KeyTable, names: [Text], block: [Size], record: Size, other: Size) {
   require block.has(record)
 

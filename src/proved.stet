@@ -2,9 +2,9 @@
 // to its end.
 import ./keys { KeyTable }
 import ./goal { Options }
-import ./meaning { block_of, blocks_agree_on_keys, described_pairs }
+import ./meaning { block_of, blocks_agree_on_keys, described_pairs, split_by, splits_only_narrow }
 import ./pairs { Pair }
-import ./partition { runs_are_short }
+import ./partition { everyone_with, runs_are_short }
 import ./plan { Plan }
 import ./rules { Rule }
 
@@ -151,6 +151,22 @@ pub proof fn agreeing_records_are_paired(table: KeyTable, rules: [Rule], rule: R
   claim described_pairs(table, rules).has(pair)
 
   blocks_agree_on_keys(table, rule, pair.first, pair.second)
+}
+
+// A missing key doesn't form a block in a split either. If a record's block is still oversized when
+// the key at `at` has its turn, only records that have that key, and agree on it, stay together.
+pub proof fn split_records_share_the_key(table: KeyTable, rule: Rule, at: Size, pair: Pair) {
+  spec record = pair.first
+  spec whole = split_by(table, rule.keys, 1, everyone_with(table.record_count, record), record)
+
+  claim if rule.split is some(split) and at < split.keys.size and meaning.joins(table, rule, pair) {
+    split_by(table, split.keys[..at], split.above, whole, record).size <= split.above
+      or table.agree_on(split.keys[at], pair.first, pair.second)
+  }
+
+  if rule.split is some(split) and at < split.keys.size {
+    splits_only_narrow(table, split.keys, at + 1, split.above, whole, record)
+  }
 }
 
 pub proof fn no_block_is_oversized(table: KeyTable, rule: Rule, record: Size) {
