@@ -71,10 +71,27 @@ A pair is produced if any rule puts both records in one block. A rule has up to 
 - On one core, a million records with 8 keys and a budget of 5 million took about 25 s and 550 MB to learn, and half a second to stream. Time grows with the records, the budget and the number of combinations of keys: 100,000 records took 26 s with 20 keys. Lower `max_keys_per_rule` if you have many.
 
 ## What's proved
+src/meaning.stet says what a rule means, for one record at a time, and src/proved.stet has the claims about what a caller sees.
+- A plan gives every pair that its `rules` describe for your table, and no other, through splits and cuts too.
+- Missing keys never form a block. Two records are paired only if they have all of some rule's `keys` and agree on them, and on each key that split their block. If that rule has no split or cut, agreeing is enough.
+- No block is larger than its rule's `max_block_size`.
 - No pair comes twice, either way round, and no record is paired with itself.
 - The iterator gives exactly `pair_count` pairs, and they're just those for which `has_pair` is true.
 - Each known match is either among the pairs or in `missed`, never both, and `missed` has nothing else.
-- `learn` fails only if there are no known matches, or one of them doesn't name two different records of the table.
-- No plan gives more pairs than its budget. That holds because the pairs are counted on every call, before a plan is returned. That the learner's rules always pass this count is only tested, and it would panic if they didn't.
+- No plan gives more pairs than its budget. `from_rules` checks that on every call, by counting them. The rules that `learn` chooses are proved to pass that count.
+- `from_rules` keeps the rules that you gave it. It fails just when a known match doesn't name two different records of the table, a rule names a key that the table lacks, or the rules describe more pairs than the budget.
+- `learn` keeps to `max_rules`, `max_keys_per_rule` and `max_block_size`. It fails just when there are no known matches, or one of them doesn't name two different records of the table.
 
-Forming the blocks is only tested, by comparing generated cases with a slow, plain model. That covers these: missing keys never form a block, the pairs are just those that the rules describe, and no block is over its `max_block_size`. It's also only tested that a plan keeps to the other options, and finds at least as many known matches as any one combination of keys that fits them and the budget.
+Where the proofs stop:
+- They're about calls that return. The learner's own `panic` is proved unreachable, but some indexes and sums are checked at run time, and nothing is proved about time or memory.
+- Two records agree on a key just when you gave both the same value, and it isn't none or blank. That's proved for a `value_of` that reads from a list, whatever the list holds, and not for every closure.
+- Nothing is proved about how good a learned plan is. A learner that chose no rules, and reported every match as missed, would meet the claims.
+
+## What's only tested
+Generated cases are compared with a slow, plain model. Some have over 100 records, 6 keys and 6 rules, with splits at 4 to 32 and cuts in several rules. They cover these:
+- The numbers in `summaries`, including `blocks_cut`, and `known_count`.
+- Every learned rule finds a known match that the others don't, and the same inputs give the same plan.
+- With no ceiling, a learned rule cuts blocks only if keeping them all whole would pass the budget.
+- On tables of up to 24 records, a learned plan finds at least as many known matches as any one combination of keys that fits the options and the budget.
+
+Examples test a plan's text and which error you get. test/large.stet learns and streams plans for 200,000 records.
