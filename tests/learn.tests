@@ -125,3 +125,14 @@ test "the pairs of a rule that's dropped at the end are spent on keeping blocks 
     == ["same a", "same b, splitting blocks of more than 8 by d"]
   expect plan.pair_count == 160 and plan.missed.is_empty()
 }
+
+test "a match isn't missed when the rule that finds it costs just one more pair" {
+  // Each key has a known match of its own, and then the same 100 blocks of 8, or 2,800 pairs.
+  var table = KeyTable.new(804)
+  shared_runs = List.filled_by(100, run => (4 + 8 * run, 12 + 8 * run))
+  add_runs(edit table, "a", [(0, 2)] + shared_runs)
+  add_runs(edit table, "b", [(2, 4)] + shared_runs)
+
+  plan = Plan.learn(table, first_two + [Pair { first: 2, second: 3 }], 2810)
+  expect plan.missed.is_empty() and plan.pair_count == 2802
+}
