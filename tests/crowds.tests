@@ -3,6 +3,7 @@
 import blocking { Options, Pair, Plan, Rule }
 import random
 import ./model { Value }
+import ./spending { Request }
 
 const key_count = 6
 
@@ -62,9 +63,17 @@ fn new_value(edit rng: random.Rng, percent_missing: Int) -> Value {
   if rng.below(2) == 0 { :absent } else { :blank }
 }
 
-fn Case.learn(self) -> Plan {
-  Plan.learn(model.table_of(@records), @known, @budget, @options)
+fn Case.request(self) -> Request {
+  Request {
+    table: model.table_of(@records),
+    key_names: model.key_names,
+    known: @known,
+    budget: @budget,
+    options: @options,
+  }
 }
+
+fn Case.learn(self) -> Plan { @request().learn() }
 
 fn Case.found_by(self, rules: [Rule]) -> Int {
   @known.count(
@@ -101,6 +110,23 @@ test "a plan for a crowded table is sound, within its limits, and the same each 
   plan = case.learn()
   case.expect_good(plan)
   expect case.learn().rules == plan.rules
+}
+
+fn expect_well_spent(seed: u64) {
+  request = case_of(seed).request()
+  plan = request.learn()
+  request.expect_no_match_within_reach(plan)
+}
+
+test "a plan for a crowded table makes good use of its budget" (seed: u64) {
+  set_time_limit(120s)
+  expect_well_spent(seed)
+}
+
+// Few cases call for these, so generated ones would seldom try them.
+test "the budget is well spent in the rarer cases too" {
+  // The greedy search stops at four rules, though a fifth fits.
+  expect_well_spent(1617)
 }
 
 // Without this, a change to the cases could leave the test above with only easy ones.
