@@ -22,11 +22,17 @@ internal fn Candidate.new(take rule: Rule, blocks: Blocks, take found: BitSet) -
   Candidate { rule, pair_count: blocks.pair_count(), found, sample: blocks.sample(sample_size) }
 }
 
+// How many known matches it finds that aren't among these.
+internal fn Candidate.gain(self, found: BitSet) -> Int {
+  @found.count() - @found.count_shared(found)
+}
+
 internal spec fn are_allowed(candidates: [Candidate], goal: Goal) -> Bool {
   every candidate in candidates { goal.allows(candidate.rule) }
 }
 
-// This estimates an overlap to within about 3% of the rule's pairs.
+// This usually estimates an overlap to within about 3% of the rule's pairs, which may be far more
+// than is left of the budget.
 const sample_size = 256
 
 // A block of up to 8 is cheap and may well be all duplicates, so splitting it fits the known

@@ -33,7 +33,7 @@ internal fn choose_rules(goal: Goal) -> List<Rule> {
     fee /= fee_step
   }
 
-  best.loosen_cuts(goal)
+  best.spend_the_rest(choices, goal)
   best.chosen.map(candidate => candidate.rule)
 }
 
@@ -88,7 +88,7 @@ fn Selection.best_next(self, untried: [read Candidate], budget: Size, fee: F64) 
   found = found_by(@chosen)
   var best: Size? = none, best_value = 0.0
   for at, candidate in untried {
-    gain = candidate.found.count() - candidate.found.count_shared(found)
+    gain = candidate.gain(found)
     if gain == 0 { continue }
 
     cost = @estimate_new_pairs(candidate)
@@ -104,7 +104,7 @@ fn Selection.estimate_new_pairs(self, candidate: Candidate) -> Int {
   candidate.pair_count * new_in_sample / candidate.sample.size
 }
 
-// Estimates only rank the candidates. This counts exactly.
+// Adds a candidate if its new pairs, counted exactly, fit the budget.
 fn Selection.add_if_affordable(edit self, candidate: Candidate, goal: Goal) -> Bool {
   proved require @chosen.size < goal.options.max_rules and goal.allows(candidate.rule)
   proved require @is_sound(goal)
@@ -149,15 +149,25 @@ fn Selection.remove(edit self, at: Size, goal: Goal) -> Candidate {
   candidate
 }
 
-// Spends what's left of the budget on keeping blocks whole that would be cut. Their records agree
-// on every key that was tried, so they're likely duplicates even if no known match is among them.
-fn Selection.loosen_cuts(edit self, goal: Goal) {
-  proved require @is_sound(goal)
+// Spends what's left of the budget, first on known matches and then on loosening cuts.
+fn Selection.spend_the_rest(edit self, choices: [Candidate], goal: Goal) {
+  proved require are_allowed(choices, goal) and @is_sound(goal)
   claim @is_sound(goal)
 
-  // A looser rule may make another redundant, and dropping that frees pairs for another round.
+  var unused = List<read Candidate>()
+  for candidate in choices { unused.push(candidate) }
+
+  // Either step may make a rule redundant, and dropping that frees pairs for another round.
   loop {
-    decreases @chosen.size
+    invariant @is_sound(goal)
+    invariant every candidate in unused { goal.allows(candidate.rule) }
+    decreases (unused.size, @chosen.size)
+
+    if @add_any_that_fits(unused, goal) is some(at) {
+      _ = unused.remove(at)
+      @drop_redundant(goal)
+      continue
+    }
 
     rule_count = @chosen.size
     @loosen_each(goal)
@@ -166,6 +176,30 @@ fn Selection.loosen_cuts(edit self, goal: Goal) {
   }
 }
 
+// Adds the candidate that finds the most new matches, among those that fit, and returns its
+// position. The greedy search passes over one whose estimate is too high, so this counts each.
+fn Selection.add_any_that_fits(edit self, unused: [read Candidate], goal: Goal) -> Size? {
+  proved require every candidate in unused { goal.allows(candidate.rule) }
+  proved require @is_sound(goal)
+  claim @is_sound(goal)
+  claim if result is some(at) { at < unused.size } else { @rules() == (old self).rules() }
+
+  if @chosen.size == goal.options.max_rules { return none }
+
+  // Each new match is a new pair, which rules out many candidates without a count.
+  found = found_by(@chosen)
+  var useful = List<Size>.filled_by(unused.size, at => at)
+  useful.retain(at => 0 < unused[at].gain(found) <= goal.budget - @pair_count)
+  useful.sort_by(at => (-unused[at].gain(found), @estimate_new_pairs(unused[at])))
+  for at in useful {
+    if @add_if_affordable(unused[at], goal) { return at }
+  }
+
+  none
+}
+
+// Keeps blocks whole that would be cut. Their records agree on every key that was tried, so they're
+// likely duplicates even if no known match is among them.
 fn Selection.loosen_each(edit self, goal: Goal) {
   proved require @is_sound(goal)
   claim @is_sound(goal)
