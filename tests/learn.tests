@@ -136,3 +136,13 @@ test "a match isn't missed when the rule that finds it costs just one more pair"
   plan = Plan.learn(table, first_two + [Pair { first: 2, second: 3 }], 2810)
   expect plan.missed.is_empty() and plan.pair_count == 2802
 }
+
+test "identical records stay whole if they fit, though a slightly larger block doesn't" {
+  var table = KeyTable.new(52)
+  add_runs(edit table, "a", [(0, 2), (2, 22), (22, 52)])
+
+  // The 30 records would make 435 pairs. In two runs they make 210, and the 20 make 190.
+  plan = Plan.learn(table, first_two, 600)
+  expect plan.rules.map(rule => "{rule}") == ["same a, cutting blocks of more than 20"]
+  expect plan.pair_count == 1 + 190 + 210
+}
