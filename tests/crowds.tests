@@ -113,9 +113,18 @@ test "a plan for a crowded table is sound, within its limits, and the same each 
 }
 
 fn expect_well_spent(seed: u64) {
-  request = case_of(seed).request()
+  case = case_of(seed)
+  request = case.request()
   plan = request.learn()
   request.expect_no_match_within_reach(plan)
+  for at, rule in plan.rules {
+    sizes = List.filled_by(
+      case.records.size,
+      record => model.uncut_block_of(case.records, rule, record).size,
+    )
+
+    for size in Set.of(sizes) { request.expect_no_needless_cut(plan, at, size) }
+  }
 }
 
 test "a plan for a crowded table makes good use of its budget" (seed: u64) {
@@ -125,6 +134,9 @@ test "a plan for a crowded table makes good use of its budget" (seed: u64) {
 
 // Few cases call for these, so generated ones would seldom try them.
 test "the budget is well spent in the rarer cases too" {
+  set_time_limit(120s)
+  for seed in 120..300 { expect_well_spent(u64(seed)) }
+
   // The greedy search stops at four rules, though a fifth fits.
   expect_well_spent(1617)
 }

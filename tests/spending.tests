@@ -44,3 +44,14 @@ pub fn Request.expect_no_match_within_reach(self, plan: Plan) {
     }
   }
 }
+
+// The rule at `at` cuts a block of this size only if raising its limit to keep the block whole
+// would pass the ceiling or the budget, or lose a known match.
+pub fn Request.expect_no_needless_cut(self, plan: Plan, at: Size, size: Size) {
+  limit = plan.rules[at].max_block_size else return
+  if size <= limit or size > (@options.max_block_size else size) { return }
+
+  var rules = copy plan.rules
+  rules[at].max_block_size = size
+  if @plan_of(rules) is some(looser) { expect looser.missed.any(pair => not plan.missed.has(pair)) }
+}
