@@ -2,7 +2,7 @@
 //
 // No pair is stored. Each rule links a record to the next one in its block, and the iterator merges
 // those chains, which puts the pairs in order and makes the repeats meet.
-import ./blocks { Blocks }
+import ./blocks { Blocks, pairs_among }
 import ./counting { counts_one_more_record, new_count, new_count_before, pairs_in }
 
 // Two records, by their positions. In every pair that this package returns, `first < second`.
@@ -247,6 +247,20 @@ internal fn PairSet.count_new(self, blocks: Blocks, limit: Size) -> Size? {
   }
 
   count
+}
+
+// Returns at least the number of these blocks' pairs that the set has, without visiting any pair.
+// One that's in several groupings is counted for each.
+internal fn PairSet.most_shared_with(self, blocks: Blocks) -> Int {
+  var total = 0
+  for grouping in @groupings {
+    for at in 0..blocks.count() {
+      leaders = blocks.block(at).map(record => grouping.leaders[record]).sorted()
+      for run in leaders.chunks_by(leader => leader) { total += pairs_among(run.size) }
+    }
+  }
+
+  total
 }
 
 // An iterator over candidate pairs, in order of `first` and then of `second`.

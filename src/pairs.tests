@@ -39,3 +39,9 @@ test "counting gives up only above the limit" {
   expect set.count_up_to(3) == 3 and set.count_up_to(2) is none
   expect set_of(["x", "y"]).count_up_to(0) == 0
 }
+
+test "shared pairs are counted once for each rule that has them" {
+  blocks = Blocks.of_all(5).split(table_of(["x", "x", "x", "x", "y"]).columns[0])
+  expect set_of(["x", "y", "x", "x", "y"]).most_shared_with(blocks) == 3
+  expect set_of(["x1", "y-", "x1", "x-", "y1"]).most_shared_with(blocks) == 4
+}

@@ -127,6 +127,7 @@ fn Selection.add_if_affordable(edit self, candidate: Candidate, goal: Goal) -> B
 fn Selection.drop_redundant(edit self, goal: Goal) {
   proved require @is_sound(goal)
   claim @is_sound(goal)
+  claim total_tightness(@rules()) <= total_tightness((old self).rules())
 
   for at in reverse 0..@chosen.size {
     var others = found_by(@chosen[..at])
@@ -140,6 +141,7 @@ fn Selection.remove(edit self, at: Size, goal: Goal) -> Candidate {
   claim @is_sound(goal)
   claim at < (old @chosen).size and result.rule == (old self).rules()[at]
   claim @rules() == (old self).rules().without(at)
+  claim total_tightness(@rules()) == total_tightness((old self).rules()) - tightness(result.rule)
 
   candidate = @chosen.remove(at)
   @set.remove(at)
@@ -157,24 +159,29 @@ fn Selection.spend_the_rest(edit self, choices: [Candidate], goal: Goal) {
   var unused = List<read Candidate>()
   for candidate in choices { unused.push(candidate) }
 
-  // Either step may make a rule redundant, and dropping that frees pairs for another round.
+  // Each change may allow another. It can make a rule redundant, or make two rules' cuts line up.
   loop {
     invariant @is_sound(goal)
     invariant every candidate in unused { goal.allows(candidate.rule) }
-    decreases (unused.size, @chosen.size)
+    decreases (unused.size, total_tightness(@rules()))
 
     if @add_any_that_fits(unused, goal) is some(at) {
       _ = unused.remove(at)
-      @drop_redundant(goal)
-      continue
+    } else if not @loosen_each(goal) {
+      return
     }
 
-    rule_count = @chosen.size
-    @loosen_each(goal)
     @drop_redundant(goal)
-    if @chosen.size >= rule_count { return }
   }
 }
+
+// This falls whenever a cut is loosened, which is why loosening ends.
+spec fn tightness(rule: Rule) -> Int {
+  limit = rule.max_block_size else return 0
+  Size.largest() + 1 - limit
+}
+
+spec fn total_tightness(rules: [Rule]) -> Int { rules.sum(rule => tightness(rule)) }
 
 // Adds the candidate that finds the most new matches, among those that fit, and returns its
 // position. The greedy search passes over one whose estimate is too high, so this counts each.
@@ -198,37 +205,60 @@ fn Selection.add_any_that_fits(edit self, unused: [read Candidate], goal: Goal) 
   none
 }
 
-// Keeps blocks whole that would be cut. Their records agree on every key that was tried, so they're
-// likely duplicates even if no known match is among them.
-fn Selection.loosen_each(edit self, goal: Goal) {
+// Keeps blocks whole that would be cut, and returns whether any rule changed. Their records agree
+// on every key that was tried, so they're likely duplicates even if no known match is among them.
+fn Selection.loosen_each(edit self, goal: Goal) -> Bool {
   proved require @is_sound(goal)
   claim @is_sound(goal)
+  claim if result {
+    total_tightness(@rules()) < total_tightness((old self).rules())
+  }
 
   // Each rule is taken from the front and put back at the end, so they keep their order.
+  var changed = false
   for _ in 0..@chosen.size {
+    invariant total_tightness(@rules()) + (if changed { 1 } else { 0 })
+      <= total_tightness((old self).rules())
+
     proof order_is_ignored(goal.table, @rules())
     original = @remove(0, goal)
-    if not @add_looser(original, goal) and not @add_if_affordable(original, goal) {
+    if @add_looser(original, goal) {
+      changed = true
+    } else if not @add_if_affordable(original, goal) {
       impossible("the rule fitted before it was taken out")
     }
   }
+
+  changed
 }
 
-// Adds a version of a rule that cuts fewer blocks and loses no known match, if one is affordable.
+// Adds a version of a rule that cuts fewer blocks, if one is affordable and still finds the known
+// matches that the other rules don't.
 fn Selection.add_looser(edit self, original: Candidate, goal: Goal) -> Bool {
   proved require @chosen.size < goal.options.max_rules and goal.allows(original.rule)
   proved require @is_sound(goal)
   claim @is_sound(goal)
   claim if result { @chosen.size == (old @chosen).size + 1 } else { @rules() == (old self).rules() }
+  claim if result {
+    total_tightness(@rules()) < total_tightness((old self).rules()) + tightness(original.rule)
+  }
 
   current = original.rule.max_block_size else return false
+  var needed = copy original.found
+  needed.remove_all(found_by(@chosen))
   uncut = blocks_of(Rule { ..original.rule, max_block_size: none }, goal)
-  for limit in looser_limits(uncut, current, goal.options.max_block_size) {
+  limits = looser_limits(uncut, current, goal.options.max_block_size)
+  if limits.is_empty() { return false }
+
+  // There may be hundreds of limits, so those that can't fit are skipped without a count. Each of
+  // the rest is tried, since a lower one may cost more if it overlaps the other rules less.
+  most_pairs = goal.budget - @pair_count + min(@set.most_shared_with(uncut), @pair_count)
+  start = limits.partition_point(limit => cut_at(uncut, limit).pair_count() > most_pairs)
+  for limit in limits[start..] {
     rule = Rule { ..original.rule, max_block_size: limit }
-    blocks = blocks_of(rule, goal)
+    blocks = cut_at(uncut, limit)
     found = matches.found_in(blocks, goal.known, goal.table.record_count)
-    if found.has_all(original.found)
-        and @add_if_affordable(Candidate.new(rule, blocks, found), goal) {
+    if found.has_all(needed) and @add_if_affordable(Candidate.new(rule, blocks, found), goal) {
       return true
     }
   }
@@ -236,19 +266,22 @@ fn Selection.add_looser(edit self, original: Candidate, goal: Goal) -> Bool {
   false
 }
 
-// Returns falling limits that each keep some block whole that `current` cuts. Each is at most half
-// of the one before, so that there are few to try.
-fn looser_limits(uncut: Blocks, current: BlockSize, ceiling: BlockSize?) -> List<BlockSize?> {
-  claim every limit in result { is_under(limit, ceiling) }
+fn cut_at(uncut: Blocks, limit: BlockSize?) -> Blocks {
+  if limit is some(size) { uncut.cut(size) } else { uncut }
+}
 
-  oversized = uncut.larger_than(current)
-  sizes = List.filled_by(oversized.count(), at => oversized.block(at).size).sorted()
+// Returns a limit for each size of block that `current` cuts and the ceiling allows, highest first.
+fn looser_limits(uncut: Blocks, current: BlockSize, ceiling: BlockSize?) -> List<BlockSize?> {
+  claim every limit in result { is_under(limit, ceiling) and not is_under(limit, current) }
+
+  var sizes = List.filled_by(uncut.count(), at => uncut.block(at).size).sorted()
+  sizes.dedup()
   largest = sizes.last() else return []
-  var limits = List<BlockSize?>(), highest: Size = ceiling else largest
+  var limits = List<BlockSize?>()
   for size in reverse sizes {
-    if size > highest { continue }
-    limits.push(if size == largest { ceiling } else { size })
-    highest = size / 2
+    if current < size <= (ceiling else largest) {
+      limits.push(if size == largest { ceiling } else { size })
+    }
   }
 
   limits
