@@ -146,3 +146,15 @@ test "identical records stay whole if they fit, though a slightly larger block d
   expect plan.rules.map(rule => "{rule}") == ["same a, cutting blocks of more than 20"]
   expect plan.pair_count == 1 + 190 + 210
 }
+
+test "a block of up to 8 isn't split if the rule fits without that" {
+  // Cutting the block of 30 at 8 is over the budget. The key b is only seen to be useful at 4.
+  var table = KeyTable.new(38)
+  add_runs(edit table, "a", [(0, 2), (2, 8), (8, 38)])
+  add_runs(edit table, "b", [(2, 4), (4, 6), (6, 8)])
+
+  known = first_two + [Pair { first: 2, second: 3 }]
+  plan = Plan.learn(table, known, 50, Options { max_rules: 1 })
+  expect plan.rules.map(rule => "{rule}") == ["same a, splitting blocks of more than 8 by b"]
+  expect plan.pair_count == 1 + 15
+}
