@@ -118,6 +118,7 @@ fn expect_well_spent(seed: u64) {
   plan = request.learn()
   request.expect_no_match_within_reach(plan)
   for at, rule in plan.rules {
+    request.expect_no_needless_split(plan, at)
     sizes = List.filled_by(
       case.records.size,
       record => model.uncut_block_of(case.records, rule, record).size,

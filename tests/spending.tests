@@ -1,6 +1,6 @@
 // What a learned plan has to do with the budget that it has left. Other plans are tried with
 // `Plan.from_rules`, whose counts and misses are proved, and which doesn't use the learner.
-import blocking { KeyTable, Options, Pair, Plan, Rule }
+import blocking { KeyTable, Options, Pair, Plan, Rule, Split }
 
 // What a plan was learned from. `key_names` are the table's keys.
 pub data Request {
@@ -45,13 +45,31 @@ pub fn Request.expect_no_match_within_reach(self, plan: Plan) {
   }
 }
 
-// The rule at `at` cuts a block of this size only if raising its limit to keep the block whole
-// would pass the ceiling or the budget, or lose a known match.
+// The rule at `at` cuts a block of this size only if its limit can't be raised to keep it whole.
 pub fn Request.expect_no_needless_cut(self, plan: Plan, at: Size, size: Size) {
-  limit = plan.rules[at].max_block_size else return
-  if size <= limit or size > (@options.max_block_size else size) { return }
+  rule = plan.rules[at]
+  limit = rule.max_block_size else return
+  if limit < size <= (@options.max_block_size else size) {
+    @expect_out_of_reach(plan, at, Rule { ..rule, max_block_size: size })
+  }
+}
 
+// The rule at `at` splits blocks of up to 8 only if its limits can't be raised to 4 or to 8.
+pub fn Request.expect_no_needless_split(self, plan: Plan, at: Size) {
+  split = plan.rules[at].split else return
+  for usual in [4, 8] {
+    above = min(usual, @options.max_block_size else usual)
+    if above <= split.above { continue }
+
+    var raised = Rule { ..plan.rules[at], split: Split { ..split, above } }
+    if raised.max_block_size is some(limit) and limit < above { raised.max_block_size = above }
+    @expect_out_of_reach(plan, at, raised)
+  }
+}
+
+// With this rule in place of the one at `at`, the plan would pass the budget or lose a known match.
+fn Request.expect_out_of_reach(self, plan: Plan, at: Size, rule: Rule) {
   var rules = copy plan.rules
-  rules[at].max_block_size = size
+  rules[at] = rule
   if @plan_of(rules) is some(looser) { expect looser.missed.any(pair => not plan.missed.has(pair)) }
 }
