@@ -7,13 +7,13 @@
 // fees.
 import bitset { BitSet }
 import ./blocks { Blocks }
-import ./candidates { Candidate, are_allowed }
+import ./candidates { Candidate, are_allowed, lowest_limits }
 import ./counting { order_is_ignored, rule_adds_its_new_pairs }
 import ./goal { Goal, is_under }
 import ./matches
 import ./meaning { block_of, blocks_are_in_the_table, has_keys_of, is_set_of, described_pairs }
 import ./pairs { PairSet }
-import ./rules { BlockSize, Rule }
+import ./rules { BlockSize, Rule, Split }
 
 // Returns rules that make at most the budget's number of pairs between them.
 internal fn choose_rules(goal: Goal) -> List<Rule> {
@@ -151,7 +151,7 @@ fn Selection.remove(edit self, at: Size, goal: Goal) -> Candidate {
   candidate
 }
 
-// Spends what's left of the budget, first on known matches and then on loosening cuts.
+// Spends what's left of the budget, first on known matches and then on loosening rules.
 fn Selection.spend_the_rest(edit self, choices: [Candidate], goal: Goal) {
   proved require are_allowed(choices, goal) and @is_sound(goal)
   claim @is_sound(goal)
@@ -175,10 +175,13 @@ fn Selection.spend_the_rest(edit self, choices: [Candidate], goal: Goal) {
   }
 }
 
-// This falls whenever a cut is loosened, which is why loosening ends.
+// This falls whenever a limit is raised, which is why loosening ends.
 spec fn tightness(rule: Rule) -> Int {
-  limit = rule.max_block_size else return 0
-  Size.largest() + 1 - limit
+  room_above(rule.split?.above) + room_above(rule.max_block_size)
+}
+
+spec fn room_above(limit: BlockSize?) -> Int {
+  if limit is some(size) { Size.largest() + 1 - size } else { 0 }
 }
 
 spec fn total_tightness(rules: [Rule]) -> Int { rules.sum(rule => tightness(rule)) }
@@ -205,8 +208,8 @@ fn Selection.add_any_that_fits(edit self, unused: [read Candidate], goal: Goal) 
   none
 }
 
-// Keeps blocks whole that would be cut, and returns whether any rule changed. Their records agree
-// on every key that was tried, so they're likely duplicates even if no known match is among them.
+// Keeps blocks whole that are small or would be cut, and returns whether any rule changed. Their
+// records are likely duplicates even if no known match is among them.
 fn Selection.loosen_each(edit self, goal: Goal) -> Bool {
   proved require @is_sound(goal)
   claim @is_sound(goal)
@@ -222,7 +225,7 @@ fn Selection.loosen_each(edit self, goal: Goal) -> Bool {
 
     proof order_is_ignored(goal.table, @rules())
     original = @remove(0, goal)
-    if @add_looser(original, goal) {
+    if @add_with_higher_split(original, goal) or @add_with_looser_cut(original, goal) {
       changed = true
     } else if not @add_if_affordable(original, goal) {
       impossible("the rule fitted before it was taken out")
@@ -232,9 +235,32 @@ fn Selection.loosen_each(edit self, goal: Goal) -> Bool {
   changed
 }
 
-// Adds a version of a rule that cuts fewer blocks, if one is affordable and still finds the known
-// matches that the other rules don't.
-fn Selection.add_looser(edit self, original: Candidate, goal: Goal) -> Bool {
+// Adds a version of a rule that splits fewer blocks of up to 8, if there's one that will do. The
+// keys that were chosen for a low limit may let a higher one fit after all.
+fn Selection.add_with_higher_split(edit self, original: Candidate, goal: Goal) -> Bool {
+  proved require @chosen.size < goal.options.max_rules and goal.allows(original.rule)
+  proved require @is_sound(goal)
+  claim @is_sound(goal)
+  claim if result { @chosen.size == (old @chosen).size + 1 } else { @rules() == (old self).rules() }
+  claim if result {
+    total_tightness(@rules()) < total_tightness((old self).rules()) + tightness(original.rule)
+  }
+
+  split = original.rule.split else return false
+  for usual in lowest_limits {
+    above = min(usual, goal.options.max_block_size else usual)
+    if above <= split.above { break }
+
+    var rule = Rule { ..original.rule, split: Split { ..split, above } }
+    if rule.max_block_size is some(limit) and limit < above { rule.max_block_size = above }
+    if @add_in_place_of(original, rule, blocks_of(rule, goal), goal) { return true }
+  }
+
+  false
+}
+
+// Adds a version of a rule that cuts fewer blocks, if there's one that will do.
+fn Selection.add_with_looser_cut(edit self, original: Candidate, goal: Goal) -> Bool {
   proved require @chosen.size < goal.options.max_rules and goal.allows(original.rule)
   proved require @is_sound(goal)
   claim @is_sound(goal)
@@ -244,9 +270,8 @@ fn Selection.add_looser(edit self, original: Candidate, goal: Goal) -> Bool {
   }
 
   current = original.rule.max_block_size else return false
-  var needed = copy original.found
-  needed.remove_all(found_by(@chosen))
-  uncut = blocks_of(Rule { ..original.rule, max_block_size: none }, goal)
+  var rule = Rule { ..original.rule, max_block_size: none }
+  uncut = blocks_of(rule, goal)
   limits = looser_limits(uncut, current, goal.options.max_block_size)
   if limits.is_empty() { return false }
 
@@ -255,15 +280,31 @@ fn Selection.add_looser(edit self, original: Candidate, goal: Goal) -> Bool {
   most_pairs = goal.budget - @pair_count + min(@set.most_shared_with(uncut), @pair_count)
   start = limits.partition_point(limit => cut_at(uncut, limit).pair_count() > most_pairs)
   for limit in limits[start..] {
-    rule = Rule { ..original.rule, max_block_size: limit }
-    blocks = cut_at(uncut, limit)
-    found = matches.found_in(blocks, goal.known, goal.table.record_count)
-    if found.has_all(needed) and @add_if_affordable(Candidate.new(rule, blocks, found), goal) {
-      return true
-    }
+    rule.max_block_size = limit
+    if @add_in_place_of(original, rule, cut_at(uncut, limit), goal) { return true }
   }
 
   false
+}
+
+// Adds a rule, which makes these blocks, if it's affordable and the plan then finds every known
+// match that the original did.
+fn Selection.add_in_place_of(
+  edit self,
+  original: Candidate,
+  rule: Rule,
+  blocks: Blocks,
+  goal: Goal,
+) -> Bool {
+  proved require @chosen.size < goal.options.max_rules and goal.allows(rule)
+  proved require @is_sound(goal)
+  claim @is_sound(goal)
+  claim @rules() == if result { (old self).rules() + [rule] } else { (old self).rules() }
+
+  found = matches.found_in(blocks, goal.known, goal.table.record_count)
+  var all_found = found_by(@chosen)
+  all_found.add_all(found)
+  all_found.has_all(original.found) and @add_if_affordable(Candidate.new(rule, blocks, found), goal)
 }
 
 fn cut_at(uncut: Blocks, limit: BlockSize?) -> Blocks {
