@@ -158,3 +158,13 @@ test "a block of up to 8 isn't split if the rule fits without that" {
   expect plan.rules.map(rule => "{rule}") == ["same a, splitting blocks of more than 8 by b"]
   expect plan.pair_count == 1 + 15
 }
+
+test "a cut isn't loosened if that would lose a known match" {
+  var table = KeyTable.new(55)
+  add_runs(edit table, "a", [(0, 2), (2, 22), (22, 55)])
+
+  // A limit of 20 fits, but it cuts the last block between 37 and 38.
+  plan = Plan.learn(table, first_two + [Pair { first: 37, second: 38 }], 600)
+  expect plan.rules.map(rule => "{rule}") == ["same a, cutting blocks of more than 8"]
+  expect plan.missed.is_empty()
+}
