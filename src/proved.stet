@@ -54,6 +54,10 @@ pub fn the_plan_foretells_its_pairs(plan: Plan) -> List<Pair> {
     result.has(pair) == (pair.first < pair.second and plan.has_pair(pair.first, pair.second))
   }
 
+  claim every pair: Pair {
+    plan.has_pair(pair.first, pair.second) == has_either_way(result, pair)
+  }
+
   plan.pairs().list()
 }
 
