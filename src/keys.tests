@@ -35,3 +35,14 @@ test "a key that can't be worked out isn't added" {
 
   expect table.find("town") is none
 }
+
+// The proof is for a closure that reads a list, so it says nothing about one that has state.
+test "each record's value is asked for once, in order" {
+  var table = KeyTable.new(4), asked = List<Size>(), stream: List<Text> = ["x", "", "y", "x"]
+  table.add("key", record => {
+    asked.push(record)
+    stream.pop()
+  })
+
+  expect asked == [0, 1, 2, 3] and table.columns[0].codes == [0, 1, missing, 0]
+}
