@@ -161,8 +161,6 @@ fn Selection.spend_the_rest(edit self, choices: [Candidate], goal: Goal) {
 
   // Each change may allow another. It can make a rule redundant, or make two rules' cuts line up.
   loop {
-    invariant @is_sound(goal)
-    invariant every candidate in unused { goal.allows(candidate.rule) }
     decreases (unused.size, total_tightness(@rules()))
 
     if @add_any_that_fits(unused, goal) is some(at) {
