@@ -66,7 +66,8 @@ A pair is produced if any rule puts both records in one block. A rule has up to 
 
 ## What to expect
 - The search is greedy, so a plan may not be the best possible.
-- It will spend the whole budget to find one more known match, so give it the budget that you mean. It doesn't add rules just because there's budget left.
+- It may spend the whole budget to find one more known match, or to keep identical records together, so give it the budget that you mean. It doesn't add rules just because there's budget left.
+- Give a placeholder such as "n/a" as none. Otherwise it's a value like any other, and its block can use up the budget.
 - A plan fits the matches that it learned from, and misses somewhat more of the others. Give it a few hundred, picked at random. To measure it fairly, hold some back and try them with `has_pair`.
 - On one core, a million records with 8 keys and a budget of 5 million took about 25 s and 550 MB to learn, and half a second to stream. Time grows with the records, the budget and the number of combinations of keys: 100,000 records took 26 s with 20 keys. Lower `max_keys_per_rule` if you have many.
 
@@ -76,7 +77,7 @@ src/meaning.stet says what a rule means, for one record at a time, and src/prove
 - Missing keys never form a block. Two records are paired only if they have all of some rule's `keys` and agree on them, and on each key that split their block. If that rule has no split or cut, agreeing is enough.
 - No block is larger than its rule's `max_block_size`.
 - No pair comes twice, either way round, and no record is paired with itself.
-- The iterator gives exactly `pair_count` pairs, and they're just those for which `has_pair` is true.
+- The iterator gives exactly `pair_count` pairs, and `has_pair` is true just for those, either way round.
 - Each known match is either among the pairs or in `missed`, never both, and `missed` has nothing else.
 - No plan gives more pairs than its budget. `from_rules` checks that on every call, by counting them. The rules that `learn` chooses are proved to pass that count.
 - `from_rules` keeps the rules that you gave it. It fails just when a known match doesn't name two different records of the table, a rule names a key that the table lacks, or the rules describe more pairs than the budget.
@@ -92,6 +93,9 @@ Generated cases are compared with a slow, plain model. Some have over 100 record
 - The numbers in `summaries`, including `blocks_cut`, and `known_count`.
 - Every learned rule finds a known match that the others don't, and the same inputs give the same plan.
 - With no ceiling, a learned rule cuts blocks only if keeping them all whole would pass the budget.
-- On tables of up to 24 records, a learned plan finds at least as many known matches as any one combination of keys that fits the options and the budget.
 
-Examples test a plan's text and which error you get. test/large.stet learns and streams plans for 200,000 records.
+Other generated cases compare a learned plan with nearby plans, which `from_rules` makes:
+- It finds at least as many known matches as any one combination of keys that fits the options and the budget. If it may have another rule, no such combination fits beside it and finds more.
+- No cut can be loosened to keep a block whole, and no split below 8 can be raised to 4 or 8, without passing the ceiling or the budget, or losing a known match.
+
+Examples test a plan's text, which error you get, and a `value_of` that has state. test/large.stet learns and streams plans for 200,000 records.
