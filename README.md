@@ -84,7 +84,7 @@ src/meaning.stet says what a rule means, for one record at a time, and src/prove
 - `learn` keeps to `max_rules`, `max_keys_per_rule` and `max_block_size`. It fails just when there are no known matches, or one of them doesn't name two different records of the table.
 
 Where the proofs stop:
-- They're about calls that return. The learner's own `panic` is proved unreachable, but some indexes and sums are checked at run time, and nothing is proved about time or memory.
+- They're about calls that return. The package's own loops are proved to end, and the learner's `panic` is proved unreachable, but some indexes and sums are checked at run time, and nothing is proved about time or memory.
 - Two records agree on a key just when you gave both the same value, and it isn't none or blank. That's proved for a `value_of` that reads from a list, whatever the list holds, and not for every closure.
 - Nothing is proved about how good a learned plan is. A learner that chose no rules, and reported every match as missed, would meet the claims.
 

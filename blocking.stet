@@ -2,6 +2,9 @@
 
 pub module
 
+// Without this, a loop whose `decreases` is wrong would still pass `stet prove`.
+must terminate
+
 import ./src/errors
 import ./src/goal
 import ./src/keys
