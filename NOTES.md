@@ -1,20 +1,19 @@
 # Notes
 
 ## Open questions about the spec
-- **How large is an oversized block?** The spec doesn't say. Each rule gets the size that makes the best use of the budget, and the caller may set a ceiling.
-- **What if no key can subdivide an oversized block,** as when thousands of records are identical? It stays whole if its rule's limit can be raised to its size within the budget and the ceiling, without losing a known match. Otherwise it's cut into even runs, in record order, and the plan says so. Dropping it would lose the most obvious duplicates. But a placeholder then costs at least one pair for every two records: 10,000 records with "n/a" as their only key, and a budget of 1,000, give a plan with no rules. The alternative is a rule that skips such a block.
-- **Should spare budget make the runs of a cut block longer?** It doesn't, unless that finds a known match or keeps another block whole. With a ceiling of 100 and budget to spare, 101 identical records are cut into runs of up to 8. The alternative is two runs, at the price of spending most budgets on placeholders.
-- **What about a record that lacks the key that subdivides its block?** It leaves that block, since missing keys never form a block. Another rule may still pair it. That goes for identical records too, so a whole block can drop out, however much budget is left, and the plan shows only the known matches that it loses. If just one of 100 identical records has a phone number, the learner may split them by phone and compare none of them. The alternative is to keep the records that lack the key together, as a block of the rule's other keys.
+None.
 
 ## Rules that must always hold
 1. I never compare the same two records twice, or a record with itself.
 2. Two records are never paired because they both lack a key.
 3. I never get more pairs than my budget, and the plan tells me beforehand exactly how many I'll get.
 4. A known match is either among my pairs or in the plan's list of missed matches, and never in both.
-5. The plan that I read is the plan that runs: I get every pair that its rules describe, and no other.
+5. The plan that I read is the plan that runs: I get every pair that its rules describe, apart from those within a source, and no other.
 6. No block is larger than its rule's `max_block_size`, or than the ceiling that I set.
+7. I never get two records of the same source as a pair, and such pairs never use any of my budget.
 
 ## Other rules
+### Keys, matches and learning
 - A known match counts once, whichever way round and however often it's given. `missed` is in order, with each lower record first.
 - Known matches aren't chained: A with B and B with C doesn't make A with C a known match.
 - Two keys can't have the same name. A key that fails to be added leaves the table as it was.
@@ -24,3 +23,19 @@
 - A block of up to 8 records is subdivided only if raising its rule's limits would pass the ceiling or the budget, or lose a known match. A split's limit is raised to 4 or 8, or to the ceiling if that's lower.
 - `max_keys_per_rule` doesn't count the keys that split oversized blocks.
 - The same table, matches, budget and options always give the same plan.
+
+### Oversized blocks
+- The learner picks each rule's block size, to make the best use of the budget. The caller may set a ceiling.
+- A block that no key subdivides stays whole or is cut, and is never skipped. It stays whole if its rule's limit can be raised to its size within the budget and the ceiling, without losing a known match. So 10,000 records with no source, "n/a" as their only key and a budget of 1,000 give a plan with no rules.
+- Spare budget doesn't lengthen runs for its own sake, but only to find a known match or keep another block whole. With a ceiling of 100 and budget to spare, 101 identical records are cut into runs of up to 8.
+- A record that lacks the key that splits its block leaves it, however much budget is left, and even if the records are identical. Another rule may still pair it.
+- A block's size is its number of records, whatever their sources, for splits, cuts, the ceiling and the count of blocks cut.
+- A block whose records all have the same source, or all have none, is cut into even runs in record order. Any other is dealt into as many runs, like cards. Its records line up with those that have no source first, then each source's, with the sources in the order of their first record in the whole table, and in record order within each.
+
+### Sources
+- A record has one source or none. Names are compared byte for byte, and an empty or blank one is none. A record with no source may be paired with any other, including another that has none.
+- Sources can be given before or after keys, and aren't a key. Giving them again replaces them, and doesn't change a plan that's already made. If giving them fails, the table is as it was.
+- Pairs within a source are left out of the stream, `has_pair`, the plan's count and each rule's summary. Nor do they take time: a huge block that's nearly all one source is learned from, counted and streamed in time that follows its records and the pairs that I get.
+- The learner prices rules by the pairs that I'll really get, and the rules above about spending the budget hold with those prices.
+- A known match within one source isn't an error. It counts as known, is always missed, and has no effect on which rules are learned.
+- When any record has a source, the plan's second line is "Records of the same source are never compared.", a missed match within one source ends with ", both from" and the source's name, and a summary says "cut" in place of "cut in record order".
