@@ -1,6 +1,8 @@
 // The caller's keys, with each value replaced by a small number so that it's cheap to group by.
+import ./pairs { Pair }
+import ./sources { Sources }
 
-// Equal values have the same code, and codes count up from 0.
+// Equal values have the same code, and codes count up from 0 in the order that values first appear.
 internal type Code = Int where missing <= it
 
 // The code of a record that lacks the key.
@@ -13,8 +15,12 @@ internal type Column {
   internal readonly code_count: Size,
 }
 
-// The keys of some records. A record is known by its position, counting from 0.
-pub type KeyTable { pub readonly record_count: Size, internal readonly columns: List<Column> }
+// The keys and sources of some records. A record is known by its position, counting from 0.
+pub type KeyTable {
+  pub readonly record_count: Size,
+  internal readonly columns: List<Column>,
+  internal readonly sources: Sources,
+}
 
 // Rules refer to keys by name, so two keys can't have the same one.
 pub data DuplicateKey { name: Text }
@@ -25,8 +31,9 @@ pub DuplicateKey is Shown {
 
 pub fn KeyTable.new(record_count: Size) -> KeyTable {
   claim result.record_count == record_count and every name: Text { not result.has_key(name) }
+  claim every pair: Pair { not result.have_same_source(pair.first, pair.second) }
 
-  KeyTable { record_count, columns: [] }
+  KeyTable { record_count, columns: [], sources: Sources.empty() }
 }
 
 // Adds a key, whose value for each record is what `value_of` returns for that record's position.
@@ -38,8 +45,27 @@ pub fn KeyTable.add<E>(edit self, name: Str, value_of: fn(Size) -> Text? fails E
 
   if @find(name) is not none { fail DuplicateKey { name } }
 
+  (codes, known) = encode(@record_count, value_of)
+  @columns.push(Column { name, codes, code_count: known.size })
+}
+
+// Gives each record the source that `source_of` returns for its position, in place of any that it
+// had. Two records of the same source are never a pair. A name that's none, empty or only
+// whitespace is no source. Others are compared byte for byte.
+pub fn KeyTable.set_sources<E>(edit self, source_of: fn(Size) -> Text? fails E) fails E {
+  claim if fails { identical(self, old self) }
+
+  (codes, known) = encode(@record_count, source_of)
+  @sources = Sources.new(codes, known.keys())
+}
+
+// Returns each record's code, and the code of each value.
+fn encode<E>(
+  record_count: Size,
+  value_of: fn(Size) -> Text? fails E,
+) -> (List<Code>, Map<Text, Code>) fails E {
   var known = Map<Text, Code>(), codes = List<Code>()
-  for record in 0..@record_count {
+  for record in 0..record_count {
     invariant codes.size == record and is_numbered(known)
     invariant every done, code in codes {
       if value_of(done) returns given { is_code_of(code, given, known) }
@@ -52,7 +78,7 @@ pub fn KeyTable.add<E>(edit self, name: Str, value_of: fn(Size) -> Text? fails E
     }
   }
 
-  @columns.push(Column { name, codes, code_count: known.size })
+  (codes, known)
 }
 
 // Whether each value has a code of its own, and the next one is free.
@@ -89,6 +115,9 @@ pub spec fn KeyTable.has_key(self, name: Str) -> Bool { @position(name) is not n
 pub spec fn KeyTable.agree_on(self, name: Str, a: Size, b: Size) -> Bool {
   @position(name) is some(at) and @columns[at].is_shared(a, b)
 }
+
+// Whether both records have a source, and it's the same one.
+pub spec fn KeyTable.have_same_source(self, a: Size, b: Size) -> Bool { @sources.is_shared(a, b) }
 
 // Whether both records have this key, with the same value.
 internal fn Column.agrees(self, a: Size, b: Size) -> Bool {

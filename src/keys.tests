@@ -46,3 +46,40 @@ test "each record's value is asked for once, in order" {
 
   expect asked == [0, 1, 2, 3] and table.columns[0].codes == [0, 1, missing, 0]
 }
+
+test "records share a source only if its name is the same" {
+  names: List<Text> = ["shop", "bank", "shop", "Shop", "shop "]
+  var table = KeyTable.new(names.size)
+  table.set_sources(record => names[record])
+  expect table.sources.is_shared(0, 2)
+  expect not table.sources.is_shared(0, each(1, 3, 4))
+}
+
+test "a blank source is none, and replaces the one that a record had" {
+  blank: Text? = each(none, "", " ", "\t\r\n", "\u{a0}")
+  var table = KeyTable.new(2)
+  table.set_sources(_ => "shop")
+  table.set_sources(_ => blank)
+  expect table.sources.is_empty() and not table.sources.is_shared(0, 1)
+}
+
+test "sources aren't a key, and can be given before or after keys" {
+  var table = KeyTable.new(2)
+  table.add("town", _ => "York")
+  table.set_sources(_ => "shop")
+  table.add("shop", record => "{record}")
+  expect table.columns.map(column => column.name) == ["town", "shop"]
+  expect table.columns[0].agrees(0, 1) and table.sources.is_shared(0, 1)
+}
+
+test "sources that can't be worked out leave the old ones in place" {
+  var table = KeyTable.new(3)
+  table.set_sources(record => if record == 0 { "shop" } else { "bank" })
+  expect table.set_sources(record => if record < 2 {
+    "post"
+  } else {
+    fail Unreadable {}
+  }) fails Unreadable {}
+
+  expect table.sources.is_shared(1, 2) and not table.sources.is_shared(0, 1)
+}
