@@ -20,9 +20,13 @@ internal spec fn pairs_in_block(block: [Size]) -> [Pair] {
   pairs_in_block(earlier) + earlier.map(first => Pair { first, second })
 }
 
-// How many of these pairs the set doesn't have.
+// How many of these pairs aren't within a source, and aren't in the set.
 internal spec fn new_count(set: PairSet, pairs: [Pair]) -> Int {
-  pairs.count(pair => not set.joins(pair.first, pair.second))
+  pairs.count(pair => is_new(set, pair.first, pair.second))
+}
+
+internal spec fn is_new(set: PairSet, a: Int, b: Int) -> Bool {
+  not set.sources.is_shared(a, b) and not set.joins(a, b)
 }
 
 // The new pairs that have been counted on coming to a position in the block at `at`.
@@ -50,7 +54,7 @@ internal proof fn counts_one_more_record(
 
   claim new_count_before(set, blocks, at, position + 1)
     == new_count_before(set, blocks, at, position)
-      + block[..position].count(earlier => not set.joins(earlier, block[position]))
+      + block[..position].count(earlier => is_new(set, earlier, block[position]))
   claim new_count_before(set, blocks, at, position + 1) <= new_count(set, pairs_in(blocks))
 
   fewer_records_count_less(set, block, position + 1)
@@ -90,9 +94,10 @@ internal proof fn rule_adds_its_new_pairs(
   list_is_exact(others)
   pairs_in_is_exact(blocks.lists, blocks.lists.size)
   one_more_rule(table, rules, at)
-  added = pairs_in(blocks.lists).filter(pair => not others.joins(pair.first, pair.second))
+  added = pairs_in(blocks.lists).filter(pair => is_new(others, pair.first, pair.second))
   prove every pair: Pair {
-    pairs_in(blocks.lists).has(pair) == joins(table, rules[at], pair)
+    (pairs_in(blocks.lists).has(pair) and not table.have_same_source(pair.first, pair.second))
+      == joins(table, rules[at], pair)
   }
 
   sizes_add_up(others.list(), added, described_pairs(table, rules))

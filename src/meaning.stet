@@ -10,9 +10,12 @@ pub spec fn described_pairs(table: KeyTable, rules: [Rule]) -> [Pair] {
   all_pairs(table.record_count).filter(pair => any rule in rules { joins(table, rule, pair) })
 }
 
-// Whether the pair has its lower record first, and the rule puts both in one block.
+// Whether the pair has its lower record first, the rule puts both in one block, and they aren't of
+// the same source.
 pub spec fn joins(table: KeyTable, rule: Rule, pair: Pair) -> Bool {
-  pair.first < pair.second and block_of(table, rule, pair.first).has(pair.second)
+  pair.first < pair.second
+    and block_of(table, rule, pair.first).has(pair.second)
+    and not table.have_same_source(pair.first, pair.second)
 }
 
 // The block that a rule puts a record in. One that's in none is in a block of its own.
@@ -61,9 +64,12 @@ pub spec fn has_keys_of(table: KeyTable, rule: Rule) -> Bool {
 
 // Whether the set has each of these rules' blocks, in the same order.
 internal spec fn is_set_of(set: PairSet, table: KeyTable, rules: [Rule]) -> Bool {
-  set.record_count == table.record_count and set.size() == rules.size and every at, rule in rules {
-    every pair: Pair { set.joins_by(at, pair) == joins(table, rule, pair) }
-  }
+  set.record_count == table.record_count
+    and set.sources == table.sources
+    and set.size() == rules.size
+    and every at, rule in rules {
+      every pair: Pair { set.joins_by(at, pair) == joins(table, rule, pair) }
+    }
 }
 
 internal proof fn set_has_the_pairs(set: PairSet, table: KeyTable, rules: [Rule]) {

@@ -1,9 +1,12 @@
 // The pairs that some rules' blocks bring together, and an iterator that gives each of them once.
 //
 // No pair is stored. Each rule links a record to the next one in its block, and the iterator merges
-// those chains, which puts the pairs in order and makes the repeats meet.
+// those chains, which puts the pairs in order and makes the repeats meet. A second link jumps over
+// the records of one source, so the pairs within it take no time.
 import ./blocks { Blocks, pairs_among }
 import ./counting { counts_one_more_record, new_count, new_count_before, pairs_in }
+import ./keys { missing }
+import ./sources { Sources }
 
 // Two records, by their positions. In every pair that this package returns, `first < second`.
 pub data Pair { first: Size, second: Size }
@@ -18,6 +21,8 @@ internal type Grouping {
   leaders: List<Size>,
   // The next record in each record's block, or the number of records if there's none.
   successors: List<Size>,
+  // The same, but passing over the record's own source. It's empty if no record has a source.
+  skips: List<Size>,
 }
   claim @successors.size == @leaders.size
   claim every record, successor in @successors { is_next(@leaders, record, record, successor) }
@@ -30,8 +35,31 @@ spec fn is_next(leaders: [Size], record: Int, after: Int, next: Int) -> Bool {
     and every other in after + 1..next { leaders[other] != leaders[record] }
 }
 
-internal fn Grouping.new(blocks: Blocks, record_count: Size) -> Grouping {
-  claim result.leaders.size == record_count
+// The same, among the records that aren't of `record`'s source.
+spec fn is_next_partner(
+  leaders: [Size],
+  sources: Sources,
+  record: Int,
+  after: Int,
+  next: Int,
+) -> Bool {
+  0 <= record <= after < next <= leaders.size
+    and (next == leaders.size
+      or (leaders[next] == leaders[record] and not sources.is_shared(record, next)))
+    and every other in after + 1..next {
+      leaders[other] != leaders[record] or sources.is_shared(record, other)
+    }
+}
+
+// Whether the grouping was made for these records.
+spec fn Grouping.fits(self, record_count: Size, sources: Sources) -> Bool {
+  @leaders.size == record_count
+    and @skips.size == (if sources.is_empty() { 0 } else { record_count })
+    and every record, skip in @skips { is_next_partner(@leaders, sources, record, record, skip) }
+}
+
+internal fn Grouping.new(blocks: Blocks, record_count: Size, sources: Sources) -> Grouping {
+  claim result.fits(record_count, sources)
 
   leaders = blocks.leaders(record_count)
   var successors = List.filled(record_count, record_count)
@@ -49,31 +77,55 @@ internal fn Grouping.new(blocks: Blocks, record_count: Size) -> Grouping {
     earliest[leaders[record]] = record
   }
 
-  Grouping { leaders, successors }
+  var skips = if sources.is_empty() { List<Size>() } else { copy successors }
+  for record in reverse 0..skips.size {
+    next = successors[record]
+    if next < record_count and sources.is_shared(record, next) { skips[record] = skips[next] }
+  }
+
+  Grouping { leaders, successors, skips }
 }
 
-// Every pair of records that shares a block in at least one of the groupings.
-internal type PairSet { internal readonly record_count: Size, groupings: List<Grouping> }
-  claim every grouping in @groupings { grouping.leaders.size == @record_count }
+// Returns the next record to pair with `first`, or the number of records if there's none. `after`
+// is in its block.
+fn Grouping.partner_after(self, sources: Sources, first: Size, after: Size) -> Size {
+  next = @successors[after]
+  if next < @skips.size and sources.is_shared(first, next) { @skips[next] } else { next }
+}
 
-internal fn PairSet.new(record_count: Size) -> PairSet { PairSet { record_count, groupings: [] } }
+// Every pair of records that shares a block in at least one of the groupings, and isn't within a
+// source.
+internal type PairSet {
+  internal readonly record_count: Size,
+  internal readonly sources: Sources,
+  groupings: List<Grouping>,
+}
+  claim every grouping in @groupings { grouping.fits(@record_count, @sources) }
+
+internal fn PairSet.new(record_count: Size, take sources: Sources) -> PairSet {
+  PairSet { record_count, sources, groupings: [] }
+}
 
 internal fn PairSet.add(edit self, blocks: Blocks) {
+  claim @sources == old @sources
   claim @record_count == old @record_count and @size() == (old self).size() + 1
   claim every pair: Pair {
     @joins_by((old self).size(), pair)
-      == (is_within(pair, @record_count) and blocks.around(pair.first).has(pair.second))
+      == (is_within(pair, @record_count)
+        and blocks.around(pair.first).has(pair.second)
+        and not @sources.is_shared(pair.first, pair.second))
   }
 
   claim every at in 0..(old self).size() {
     every pair: Pair { @joins_by(at, pair) == (old self).joins_by(at, pair) }
   }
 
-  @groupings.push(Grouping.new(blocks, @record_count))
+  @groupings.push(Grouping.new(blocks, @record_count, @sources))
 }
 
 // Removes the blocks that were added in this position.
 internal fn PairSet.remove(edit self, at: Size) {
+  claim @sources == old @sources
   claim @record_count == old @record_count and @size() == (old self).size() - 1
   claim every kept in 0..@size() {
     every pair: Pair {
@@ -91,12 +143,14 @@ internal fn PairSet.has(self, a: Size, b: Size) -> Bool {
     and a < @record_count
     and b < @record_count
     and @groupings.any(grouping => grouping.leaders[a] == grouping.leaders[b])
+    and not @sources.is_shared(a, b)
 }
 
 internal spec fn PairSet.joins(self, a: Int, b: Int) -> Bool {
   a != b
     and 0 <= a < @record_count
     and 0 <= b < @record_count
+    and not @sources.is_shared(a, b)
     and any grouping in @groupings { grouping.leaders[a] == grouping.leaders[b] }
 }
 
@@ -108,6 +162,7 @@ internal spec fn PairSet.joins_by(self, at: Int, pair: Pair) -> Bool {
   0 <= at < @groupings.size
     and is_within(pair, @record_count)
     and @groupings[at].leaders[pair.first] == @groupings[at].leaders[pair.second]
+    and not @sources.is_shared(pair.first, pair.second)
 }
 
 pub spec fn is_within(pair: Pair, record_count: Int) -> Bool {
@@ -237,11 +292,24 @@ internal fn PairSet.count_new(self, blocks: Blocks, limit: Size) -> Size? {
     invariant count == new_count(self, pairs_in(blocks.lists[..at])) and count <= limit
 
     block = blocks.block(at)
+
+    // The earlier records that aren't of this record's source. They're only listed again when the
+    // source changes, and then each of them is paired with this record or with the one before it.
+    var outsiders = List<Size>()
     for position, record in block {
       invariant count == new_count_before(self, blocks.lists, at, position) and count <= limit
 
       proof counts_one_more_record(self, blocks.lists, at, position)
-      count += block[..position].count(earlier => not @has(earlier, record))
+      if @sources.code(record) == missing {
+        count += block[..position].count(earlier => not @has(earlier, record))
+      } else {
+        if position > 0 and not @sources.is_shared(block[position - 1], record) {
+          outsiders = block[..position].filter(earlier => not @sources.is_shared(earlier, record))
+        }
+
+        count += outsiders.count(earlier => not @has(earlier, record))
+      }
+
       if count > limit { return none }
     }
   }
@@ -278,7 +346,7 @@ pub type Pairs {
   claim if @set.record_count > 0 { @first <= @passed < @set.record_count }
   claim if @set.record_count > 0 {
     every at, grouping in @set.groupings {
-      is_next(grouping.leaders, @first, @passed, @partners[at])
+      is_next_partner(grouping.leaders, @set.sources, @first, @passed, @partners[at])
     }
   }
 
@@ -288,7 +356,10 @@ pub spec fn Pairs.remaining(self) -> [Pair] { @set.list_from(@first, @passed + 1
 internal fn PairSet.pairs(self) -> Pairs {
   claim result.remaining() == @list()
 
-  partners = @groupings.map(grouping => grouping.successors.first() else @record_count)
+  partners = @groupings.map(grouping => {
+    if @record_count == 0 { 0 } else { grouping.partner_after(@sources, 0, 0) }
+  })
+
   Pairs { set: self, first: 0, partners, passed: proof_only(0) }
 }
 
@@ -330,12 +401,14 @@ fn Pairs.next_partner(edit self) -> Size? {
   for at, grouping in @set.groupings {
     // The groupings that are done have all moved past `second`, which is why it can't come again.
     invariant every done in 0..at {
-      is_next(@set.groupings[done].leaders, @first, second, @partners[done])
+      is_next_partner(@set.groupings[done].leaders, @set.sources, @first, second, @partners[done])
     }
 
     invariant every later in at..before.size { @partners[later] == before[later] }
 
-    if @partners[at] == second { @partners[at] = grouping.successors[second] }
+    if @partners[at] == second {
+      @partners[at] = grouping.partner_after(@set.sources, @first, second)
+    }
   }
 
   @passed = proof_only(second)
@@ -346,7 +419,10 @@ fn Pairs.move_to(edit self, first: Size) {
   require first < @set.record_count
   claim @first == first and @passed == first and identical(@set, old @set)
 
-  for at, grouping in @set.groupings { @partners[at] = grouping.successors[first] }
+  for at, grouping in @set.groupings {
+    @partners[at] = grouping.partner_after(@set.sources, first, first)
+  }
+
   @first = first
   @passed = proof_only(first)
 }

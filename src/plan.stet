@@ -87,7 +87,7 @@ pub fn Plan.from_rules(table: KeyTable, known: [Pair], budget: Size, rules: [Rul
       or described_pairs(table, rules).size > budget)
 
   known_matches = matches.normalize(known, table.record_count)
-  var set = PairSet.new(table.record_count), summaries = List<RuleSummary>()
+  var set = PairSet.new(table.record_count, table.sources), summaries = List<RuleSummary>()
   for at, rule in rules {
     // This ties the pairs that the plan gives to the rules that it shows.
     invariant is_set_of(set, table, rules[..at])

@@ -123,6 +123,27 @@ pub fn learned_rules_are_followed(
   (plan.rules, plan.pairs().list())
 }
 
+// No plan pairs two records of the same source, whether its rules were learned or given.
+pub fn a_source_is_never_paired_with_itself(
+  table: KeyTable,
+  known: [Pair],
+  budget: Size,
+  options: Options,
+  rules: List<Rule>?,
+) -> List<Pair> {
+  claim if succeeds {
+    every pair in result { not table.have_same_source(pair.first, pair.second) }
+  }
+
+  plan = if rules is some(given) {
+    Plan.from_rules(table, known, budget, given)
+  } else {
+    Plan.learn(table, known, budget, options)
+  }
+
+  plan.pairs().list()
+}
+
 // No learned rule makes a block that's larger than the caller's ceiling.
 pub fn learning_keeps_under_the_ceiling(
   table: KeyTable,
@@ -148,10 +169,11 @@ pub fn learning_keeps_under_the_ceiling(
   rules
 }
 
-// Only a split or a cut can part two records that agree on a rule's keys.
+// Only a split, a cut or a shared source can part two records that agree on a rule's keys.
 pub proof fn agreeing_records_are_paired(table: KeyTable, rules: [Rule], rule: Rule, pair: Pair) {
   require rules.has(rule), rule.split is none, rule.max_block_size is none
   require pair.first < pair.second < table.record_count, shares_keys(table, rule, pair)
+  require not table.have_same_source(pair.first, pair.second)
   claim described_pairs(table, rules).has(pair)
 
   blocks_agree_on_keys(table, rule, pair.first, pair.second)

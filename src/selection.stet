@@ -68,7 +68,7 @@ fn choose_greedily(goal: Goal, choices: [Candidate], fee: F64) -> Selection {
   proved require are_allowed(choices, goal)
   claim result.is_sound(goal)
 
-  var selection = Selection { set: PairSet.new(goal.table.record_count) }
+  var selection = Selection { set: PairSet.new(goal.table.record_count, goal.table.sources) }
   var untried = List<read Candidate>()
   for candidate in choices { untried.push(candidate) }
   while selection.chosen.size < goal.options.max_rules {

@@ -37,7 +37,7 @@ test "a rule that a later one makes redundant is dropped, and its pairs are refu
   known = pairs_of([(0, 1), (1, 2)])
   goal = Goal { table, known, budget: 100, options: Options { max_keys_per_rule: 1 } }
   choices = candidates.list(goal)
-  var selection = Selection { set: PairSet.new(5) }
+  var selection = Selection { set: PairSet.new(5, table.sources) }
   for candidate in choices { expect selection.add_if_affordable(candidate, goal) }
   expect selection.pair_count == 4
 

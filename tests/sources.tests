@@ -1,0 +1,48 @@
+// Examples of plans for records that have sources.
+import blocking { KeyTable, Pair, Plan, Rule, Split }
+
+fn table_of(surnames: Str, sources: [Text?]) -> KeyTable {
+  values = surnames.words().list()
+  var table = KeyTable.new(values.size)
+  table.add("surname", record => values[record])
+  table.set_sources(record => sources[record])
+  table
+}
+
+fn tuples(plan: Plan) -> List<(Size, Size)> { plan.pairs().map(pair => (pair.first, pair.second)) }
+
+fn shop_and_bank() -> KeyTable {
+  table_of("Lee Lee Kim Lee Kim Kim", ["shop", "shop", "shop", "bank", "bank", "bank"])
+}
+
+const by_surname: List<Rule> = [Rule { keys: ["surname"] }]
+
+test "pairs within a source aren't given, and don't use the budget" {
+  plan = Plan.from_rules(shop_and_bank(), [], 4, by_surname)
+  expect tuples(plan) == [(0, 3), (1, 3), (2, 4), (2, 5)] and plan.pair_count == 4
+  expect not plan.has_pair(0, 1) and not plan.has_pair(1, 0)
+  expect Plan.from_rules(shop_and_bank(), [], 3, by_surname) fails :over_budget(3)
+}
+
+test "new sources replace the old ones, but not in a plan that's already made" {
+  var table = shop_and_bank()
+  earlier = Plan.from_rules(table, [], 4, by_surname)
+
+  sources: List<Text?> = ["old", "old", "old", none, "", " "]
+  table.set_sources(record => sources[record])
+  expect tuples(Plan.from_rules(table, [], 5, by_surname))
+    == [(0, 3), (1, 3), (2, 4), (2, 5), (4, 5)]
+
+  table.set_sources(_ => none)
+  plan = Plan.from_rules(table, [], 6, by_surname)
+  expect tuples(plan) == [(0, 1), (0, 3), (1, 3), (2, 4), (2, 5), (4, 5)]
+  expect not "{plan}".contains("source")
+  expect tuples(earlier) == [(0, 3), (1, 3), (2, 4), (2, 5)]
+}
+
+test "a block is split for its number of records, whatever their sources" {
+  var table = table_of("Lee Lee Lee Lee", ["a", "a", "a", "b"])
+  table.add("year", record => if record < 2 { "1980" } else { "1990" })
+  rule = Rule { keys: ["surname"], split: Split { above: 3, keys: ["year"] } }
+  expect tuples(Plan.from_rules(table, [], 100, [rule])) == [(2, 3)]
+}
