@@ -6,6 +6,7 @@ import ./partition {
   adding_is_exact, block_in, everyone_with, first_records_name_blocks, is_layout, is_partition,
   one_more_block, rises, run_among, run_start, run_with, runs_are_in_order, with_block,
 }
+import ./sources { PairCounter, Sources }
 import ./splitter { Splitter, parts_are_exact, with_parts }
 
 // Disjoint groups of records. Each has at least two, in rising order. `ends` has the position in
@@ -79,38 +80,52 @@ internal fn Blocks.larger_than(self, limit: Size) -> Blocks {
   large
 }
 
-// The number of pairs of records that share a block.
-internal fn Blocks.pair_count(self) -> Int {
-  var total = 0
-  for at in 0..@count() { total += pairs_among(@block(at).size) }
+// The number of pairs of records that share a block, and aren't within a source.
+internal fn Blocks.pair_count(self, sources: Sources) -> Int {
+  var total = 0, counter = PairCounter.new(sources)
+  for at in 0..@count() { total += counter.count(@block(at)) }
   total
 }
 
-internal fn pairs_among(record_count: Size) -> Int { record_count * (record_count - 1) / 2 }
-
-// Returns `wanted` pairs, evenly spaced among all the pairs that share a block, or all of them if
-// there are fewer.
-internal fn Blocks.sample(self, wanted: Size) -> List<Pair> {
-  total = @pair_count()
+// Returns `wanted` of those pairs, evenly spaced, or all of them if there are fewer.
+internal fn Blocks.sample(self, wanted: Size, sources: Sources) -> List<Pair> {
+  total = @pair_count(sources)
   size = min(wanted, total)
-  var sample = List<Pair>(), at = 0, pairs_before = 0
-  for step in 0..size {
-    rank = step * total / size
-    while pairs_before + pairs_among(@block(at).size) <= rank {
-      pairs_before += pairs_among(@block(at).size)
-      at += 1
+  ranks = List.filled_by(size, step => step * total / size)
+  var sample = List<Pair>(), counter = PairCounter.new(sources), pairs_before = 0
+  for at in 0..@count() {
+    pairs_after = pairs_before + counter.count(@block(at))
+    if ranks.get(sample.size) is some(rank) and rank < pairs_after {
+      own = ranks[sample.size..ranks.partition_point(each => each < pairs_after)]
+      sample.append(nth_pairs(@block(at), own.map(each => each - pairs_before), sources))
     }
 
-    sample.push(nth_pair(@block(at), rank - pairs_before))
+    pairs_before = pairs_after
   }
 
   sample
 }
 
-// The pairs are counted in the order (0, 1), (0, 2), (1, 2), (0, 3) and so on.
-fn nth_pair(block: [Size], n: Int) -> Pair {
-  later = (1 + (1 + 8 * n).isqrt()) / 2
-  Pair { first: block[n - pairs_among(later)], second: block[later] }
+// Returns the pairs that have these rising ranks. Once the block is lined up, its pairs are counted
+// in the order (0, 1), (0, 2), (1, 2), (0, 3) and so on, leaving out those within a source.
+fn nth_pairs(block: [Size], ranks: [Int], sources: Sources) -> List<Pair> {
+  line = sources.line_up(block)
+  var pairs = List<Pair>(), later = 1, partner_count = 0, pairs_before = 0
+  for rank in ranks {
+    while pairs_before + partner_count <= rank {
+      decreases line.size - later
+
+      // A record's partners are all those ahead of its source's first record.
+      pairs_before += partner_count
+      if not sources.is_shared(line[later - 1], line[later]) { partner_count = later }
+      later += 1
+    }
+
+    (a, b) = (line[rank - pairs_before], line[later - 1])
+    pairs.push(Pair { first: min(a, b), second: max(a, b) })
+  }
+
+  pairs
 }
 
 // Returns the first record of each record's block. One that's in no block leads itself.

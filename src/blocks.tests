@@ -1,4 +1,4 @@
-import ./samples { pairs_of, table_of }
+import ./samples { no_sources, pairs_of, sources_of, table_of }
 
 fn lists(blocks: Blocks) -> List<List<Size>> {
   List.filled_by(blocks.count(), at => blocks.block(at).list())
@@ -8,7 +8,7 @@ test "a key groups the records that share its value" {
   table = table_of(["x", "y", "-", "x", "z", "y", "-", "x"])
   blocks = Blocks.of_all(8).split(table.columns[0])
   expect lists(blocks) == [[0, 3, 7], [1, 5]]
-  expect blocks.pair_count() == 4 and blocks.largest() == 3
+  expect blocks.pair_count(no_sources) == 4 and blocks.largest() == 3
 }
 
 test "a second key splits each block separately" {
@@ -24,7 +24,7 @@ test "a block that's within the limit isn't split" {
 
 test "fewer than two records make no block" {
   blocks = Blocks.of_all(each(0, 1))
-  expect blocks.count() == 0 and blocks.pair_count() == 0 and blocks.largest() == 0
+  expect blocks.count() == 0 and blocks.pair_count(no_sources) == 0 and blocks.largest() == 0
 }
 
 test "cutting makes even runs" {
@@ -42,7 +42,17 @@ test "cutting loses no record, and uses the fewest runs that are within the limi
 
 test "a sample is spread over the blocks, and has every pair if there's room" {
   blocks = Blocks.of_all(7).split(table_of(["x", "y", "x", "y", "x", "z", "x"]).columns[0])
-  expect blocks.sample(100) == pairs_of([(0, 2), (0, 4), (2, 4), (0, 6), (2, 6), (4, 6), (1, 3)])
-  expect blocks.sample(3) == pairs_of([(0, 2), (2, 4), (2, 6)])
-  expect Blocks.of_all(1).sample(3).is_empty()
+  expect blocks.sample(100, no_sources)
+    == pairs_of([(0, 2), (0, 4), (2, 4), (0, 6), (2, 6), (4, 6), (1, 3)])
+  expect blocks.sample(3, no_sources) == pairs_of([(0, 2), (2, 4), (2, 6)])
+  expect Blocks.of_all(1).sample(3, no_sources).is_empty()
+}
+
+test "the count and the sample have just the pairs that aren't within a source" {
+  blocks = Blocks.of_all(9).split(table_of("x x x y y x x z z".words().list()).columns[0])
+  sources = sources_of("p-qppp-qp")
+  expect blocks.pair_count(sources) == 10
+  expect blocks.sample(100, sources)
+    == pairs_of([(1, 6), (0, 1), (0, 6), (1, 5), (5, 6), (1, 2), (2, 6), (0, 2), (2, 5), (7, 8)])
+  expect blocks.sample(3, sources) == pairs_of([(1, 6), (1, 5), (2, 6)])
 }

@@ -6,6 +6,7 @@ import ./keys { Column }
 import ./matches
 import ./pairs { Pair }
 import ./rules { BlockSize, Rule, Split }
+import ./sources { Sources }
 import ./splits
 
 // A rule that fits the budget by itself and finds at least one known match.
@@ -18,8 +19,14 @@ internal data Candidate {
   sample: List<Pair>,
 }
 
-internal fn Candidate.new(take rule: Rule, blocks: Blocks, take found: BitSet) -> Candidate {
-  Candidate { rule, pair_count: blocks.pair_count(), found, sample: blocks.sample(sample_size) }
+internal fn Candidate.new(
+  take rule: Rule,
+  blocks: Blocks,
+  take found: BitSet,
+  sources: Sources,
+) -> Candidate {
+  sample = blocks.sample(sample_size, sources)
+  Candidate { rule, pair_count: blocks.pair_count(sources), found, sample }
 }
 
 // How many known matches it finds that aren't among these.
@@ -69,12 +76,15 @@ fn add_combinations(
   claim are_allowed(candidates, goal)
   decreases goal.table.columns.size - first_column
 
+  sources = goal.table.sources
   for at in first_column..goal.table.columns.size {
     column = goal.table.columns[at]
     narrowed = blocks.split(column)
 
-    // A key that changes nothing would only make the rule longer.
-    if not keys.is_empty() and narrowed.pair_count() == blocks.pair_count() { continue }
+    // A key that changes no pair would only make the rule longer.
+    if not keys.is_empty() and narrowed.pair_count(sources) == blocks.pair_count(sources) {
+      continue
+    }
 
     // More keys can't bring a match back.
     if matches.found_in(narrowed, goal.known, goal.table.record_count).is_empty() { continue }
@@ -111,13 +121,13 @@ fn add_limits(
   var last_found = BitSet.new()
   for at, limit in limits {
     (rule, parts) = subdivide(goal, keys, blocks, order, limit)
-    if parts.pair_count() > goal.budget { return at > 0 }
+    if parts.pair_count(goal.table.sources) > goal.budget { return at > 0 }
 
     found = matches.found_in(parts, goal.known, goal.table.record_count)
     if last_found.has_all(found) { continue }
 
     last_found = found
-    candidates.push(Candidate.new(rule, parts, found))
+    candidates.push(Candidate.new(rule, parts, found, goal.table.sources))
   }
 
   true

@@ -27,7 +27,7 @@ pub spec fn is_under(limit: BlockSize?, ceiling: BlockSize?) -> Bool {
   limit is some(size) and size <= highest
 }
 
-// `known` has been normalized.
+// `known` has been normalized, and has no match within a source.
 internal data Goal { table: read KeyTable, known: [Pair], budget: Size, options: Options }
 
 internal spec fn Goal.allows(self, rule: Rule) -> Bool {

@@ -3,6 +3,7 @@ import bitset { BitSet }
 import ./blocks { Blocks }
 import ./errors { PlanError }
 import ./pairs { Pair, is_rising }
+import ./sources { Sources }
 
 // Returns the matches in the order that candidate pairs come in, each once and with its lower
 // record first.
@@ -38,6 +39,11 @@ pub spec fn is_invalid(pair: Pair, record_count: Int) -> Bool {
 
 fn lower_first(pair: Pair) -> Pair {
   Pair { first: min(pair.first, pair.second), second: max(pair.first, pair.second) }
+}
+
+// Leaves out the matches within a source, which no rule can find.
+internal fn findable(known: [Pair], sources: Sources) -> List<Pair> {
+  known.filter(pair => not sources.is_shared(pair.first, pair.second))
 }
 
 // Returns the positions in `known` of the matches that share a block.

@@ -3,10 +3,10 @@
 // No pair is stored. Each rule links a record to the next one in its block, and the iterator merges
 // those chains, which puts the pairs in order and makes the repeats meet. A second link jumps over
 // the records of one source, so the pairs within it take no time.
-import ./blocks { Blocks, pairs_among }
+import ./blocks { Blocks }
 import ./counting { counts_one_more_record, new_count, new_count_before, pairs_in }
 import ./keys { missing }
-import ./sources { Sources }
+import ./sources { PairCounter, Sources }
 
 // Two records, by their positions. In every pair that this package returns, `first < second`.
 pub data Pair { first: Size, second: Size }
@@ -320,11 +320,14 @@ internal fn PairSet.count_new(self, blocks: Blocks, limit: Size) -> Size? {
 // Returns at least the number of these blocks' pairs that the set has, without visiting any pair.
 // One that's in several groupings is counted for each.
 internal fn PairSet.most_shared_with(self, blocks: Blocks) -> Int {
-  var total = 0
+  var total = 0, counter = PairCounter.new(@sources)
   for grouping in @groupings {
     for at in 0..blocks.count() {
-      leaders = blocks.block(at).map(record => grouping.leaders[record]).sorted()
-      for run in leaders.chunks_by(leader => leader) { total += pairs_among(run.size) }
+      var records = copy blocks.block(at)
+      records.sort_by_int(record => grouping.leaders[record])
+      for run in records.chunks_by(record => grouping.leaders[record]) {
+        total += counter.count(run)
+      }
     }
   }
 

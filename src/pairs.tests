@@ -1,8 +1,8 @@
-import ./samples { table_of }
+import ./samples { no_sources, sources_of, table_of }
 
 // Each key of the rows is a rule by itself.
 fn set_of(rows: [Str]) -> PairSet {
-  var set = PairSet.new(rows.size, Sources.empty())
+  var set = PairSet.new(rows.size, no_sources)
   for column in table_of(rows).columns { set.add(Blocks.of_all(rows.size).split(column)) }
   set
 }
@@ -21,8 +21,8 @@ test "a set has a pair in either order, but no record with itself or with one th
 }
 
 test "without records or without rules there are no pairs" {
-  expect PairSet.new(each(0, 1, 5), Sources.empty()).pairs().count() == 0
-  var set = PairSet.new(0, Sources.empty())
+  expect PairSet.new(each(0, 1, 5), no_sources).pairs().count() == 0
+  var set = PairSet.new(0, no_sources)
   set.add(Blocks.of_all(0))
   expect set.pairs().count() == 0
 }
@@ -47,14 +47,13 @@ test "shared pairs are counted once for each rule that has them" {
 }
 
 test "the pairs within a source aren't given, and aren't counted as new" {
-  table = table_of(["x-", "xp", "xp", "xq", "xp", "x-"])
-  sources = Sources.new(table.columns[1].codes, ["p", "q"])
   blocks = Blocks.of_all(6)
-  var set = PairSet.new(6, sources)
+  var set = PairSet.new(6, sources_of("-ppqp-"))
   expect set.count_new(blocks, 12) == 12 and set.count_new(blocks, 11) is none
 
   set.add(blocks)
   expect tuples(set).filter(((first, _)) => first == 1) == [(1, 3), (1, 5)]
   expect set.count_up_to(12) == 12 and set.count_new(blocks, 0) == 0
+  expect set.most_shared_with(blocks) == 12
   expect set.has(0, 5) and set.has(3, 4) and not set.has(2, 4) and not set.has(4, 2)
 }

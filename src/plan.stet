@@ -68,8 +68,8 @@ pub fn Plan.learn(
 
   if known.is_empty() { fail :no_known_matches }
 
-  known_matches = matches.normalize(known, table.record_count)
-  rules = selection.choose_rules(Goal { table, known: known_matches, budget, options })
+  findable = matches.findable(matches.normalize(known, table.record_count), table.sources)
+  rules = selection.choose_rules(Goal { table, known: findable, budget, options })
 
   // The claim about failing shows that this call succeeds, so the rules always fit.
   Plan.from_rules(table, known, budget, rules)
@@ -87,6 +87,7 @@ pub fn Plan.from_rules(table: KeyTable, known: [Pair], budget: Size, rules: [Rul
       or described_pairs(table, rules).size > budget)
 
   known_matches = matches.normalize(known, table.record_count)
+  findable = matches.findable(known_matches, table.sources)
   var set = PairSet.new(table.record_count, table.sources), summaries = List<RuleSummary>()
   for at, rule in rules {
     // This ties the pairs that the plan gives to the rules that it shows.
@@ -95,7 +96,7 @@ pub fn Plan.from_rules(table: KeyTable, known: [Pair], budget: Size, rules: [Rul
     blocks = rule.blocks(table)
     proof blocks_are_in_the_table(table, rule)
     set.add(blocks)
-    summaries.push(summarize(blocks, known_matches, table.record_count))
+    summaries.push(summarize(blocks, findable, table))
   }
 
   proof set_has_the_pairs(set, table, rules)
@@ -105,10 +106,10 @@ pub fn Plan.from_rules(table: KeyTable, known: [Pair], budget: Size, rules: [Rul
   Plan { rules, summaries, budget, pair_count, known_count: known_matches.size, missed, set }
 }
 
-fn summarize(blocks: Blocks, known: [Pair], record_count: Size) -> RuleSummary {
+fn summarize(blocks: Blocks, known: [Pair], table: KeyTable) -> RuleSummary {
   RuleSummary {
-    pair_count: blocks.pair_count(),
-    known_found: matches.found_in(blocks, known, record_count).count(),
+    pair_count: blocks.pair_count(table.sources),
+    known_found: matches.found_in(blocks, known, table.record_count).count(),
     blocks_cut: blocks.cut_count,
   }
 }

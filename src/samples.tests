@@ -1,6 +1,7 @@
 // Small tables for the other tests.
 import ./keys { KeyTable }
 import ./pairs { Pair }
+import ./sources { Sources }
 
 // Builds a table with a record for each row and a key for each character, named "a", "b" and so on.
 // A "-" is a missing value.
@@ -17,6 +18,15 @@ pub fn table_of(rows: [Str]) -> KeyTable {
 
 fn value_at(row: Str, key: Int) -> Text? {
   if row[key] == '-' { none } else { row[key..key + 1] }
+}
+
+pub const no_sources = Sources.empty()
+
+// Gives each record a source that's named by one character. A "-" is none.
+pub fn sources_of(names: Str) -> Sources {
+  var table = KeyTable.new(names.size)
+  table.set_sources(record => value_at(names, record))
+  table.sources
 }
 
 pub fn pairs_of(tuples: [(Size, Size)]) -> List<Pair> {

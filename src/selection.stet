@@ -276,7 +276,8 @@ fn Selection.add_with_looser_cut(edit self, original: Candidate, goal: Goal) -> 
   // There may be hundreds of limits, so those that can't fit are skipped without a count. Each of
   // the rest is tried, since a lower one may cost more if it overlaps the other rules less.
   most_pairs = goal.budget - @pair_count + min(@set.most_shared_with(uncut), @pair_count)
-  start = limits.partition_point(limit => cut_at(uncut, limit).pair_count() > most_pairs)
+  sources = goal.table.sources
+  start = limits.partition_point(limit => cut_at(uncut, limit).pair_count(sources) > most_pairs)
   for limit in limits[start..] {
     rule.max_block_size = limit
     if @add_in_place_of(original, rule, cut_at(uncut, limit), goal) { return true }
@@ -302,7 +303,8 @@ fn Selection.add_in_place_of(
   found = matches.found_in(blocks, goal.known, goal.table.record_count)
   var all_found = found_by(@chosen)
   all_found.add_all(found)
-  all_found.has_all(original.found) and @add_if_affordable(Candidate.new(rule, blocks, found), goal)
+  all_found.has_all(original.found)
+    and @add_if_affordable(Candidate.new(rule, blocks, found, goal.table.sources), goal)
 }
 
 fn cut_at(uncut: Blocks, limit: BlockSize?) -> Blocks {

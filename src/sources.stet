@@ -24,3 +24,41 @@ internal fn Sources.code(self, record: Int) -> Code { @codes.get(record) else mi
 internal fn Sources.is_shared(self, a: Int, b: Int) -> Bool {
   @code(a) != missing and @code(a) == @code(b)
 }
+
+// The records of a block with no source first, then each source's, and otherwise in record order.
+internal fn Sources.line_up(self, block: [Size]) -> List<Size> {
+  var line = copy block
+  line.sort_by_int(record => @code(record))
+  line
+}
+
+// Counts the pairs in a block without visiting them. It's reused from one block to the next.
+internal type PairCounter {
+  sources: read Sources,
+  // How many of the block's records have been seen from each source. Between blocks, none have.
+  seen: List<Size>,
+}
+
+internal fn PairCounter.new(sources: Sources) -> PairCounter {
+  PairCounter { sources, seen: List<Size>.filled(sources.names.size, 0) }
+}
+
+// The number of pairs of these records that aren't within a source.
+internal fn PairCounter.count(edit self, block: [Size]) -> Int {
+  var total = block.size * (block.size - 1) / 2
+  if @sources.is_empty() { return total }
+
+  for record in block {
+    code = @sources.code(record)
+    if code == missing { continue }
+    total -= @seen[code]
+    @seen[code] += 1
+  }
+
+  for record in block {
+    code = @sources.code(record)
+    if code != missing { @seen[code] = 0 }
+  }
+
+  total
+}

@@ -31,11 +31,14 @@ fn best_split(goal: Goal, oversized: Blocks, columns: [read Column]) -> Size? {
     .iter()
     .map(at => goal.known[at])
 
+  sources = goal.table.sources
+  pair_count = oversized.pair_count(sources)
+
   // Successive splits multiply their shares, so it's the logarithms that are compared. Cutting
   // keeps the same share of the matches as of the pairs, which is a loss of 1.
   var best: Size? = none, least_loss = 1.0
   for at, column in columns {
-    pairs_kept = F64(oversized.split(column).pair_count() + 1) / F64(oversized.pair_count() + 1)
+    pairs_kept = F64(oversized.split(column).pair_count(sources) + 1) / F64(pair_count + 1)
     if pairs_kept == 1.0 { continue }
 
     loss = share_of_matches_kept(column, oversized, at_stake, goal.known).ln() / pairs_kept.ln()

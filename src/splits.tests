@@ -2,8 +2,9 @@ import ./goal { Options }
 import ./samples { pairs_of, table_of }
 
 // The names of the keys that would split the blocks of key a down to two records.
-fn order(rows: [Str], known: [(Size, Size)]) -> List<Text> {
-  table = table_of(rows)
+fn order(rows: [Str], known: [(Size, Size)], sources: Str = "") -> List<Text> {
+  var table = table_of(rows)
+  if not sources.is_empty() { table.set_sources(record => sources[record..record + 1]) }
   known_pairs = pairs_of(known)
   goal = Goal { table, known: known_pairs, budget: 100, options: Options {} }
   choose_order(goal, Blocks.of_all(rows.size).split(table.columns[0]), 2).map(column => column.name)
@@ -27,4 +28,10 @@ test "a block with no known match is split by what's reliable elsewhere" {
 
 test "identical records aren't dropped by a key that they all lack" {
   expect order(["x-", "x-", "x-", "x-", "y1", "y1"], [each((0, 1), (4, 5))]).is_empty()
+}
+
+test "a block isn't split by a key that only saves pairs within a source" {
+  rows: List<Str> = ["x1", "x1", "y1", "y2", "y3"]
+  expect order(rows, [(0, 1)], sources: "pqpqp") == ["b"]
+  expect order(rows, [(0, 1)], sources: "pqppp").is_empty()
 }

@@ -1,5 +1,5 @@
 // Examples of plans for records that have sources.
-import blocking { KeyTable, Pair, Plan, Rule, Split }
+import blocking { KeyTable, Options, Pair, Plan, Rule, Split }
 
 fn table_of(surnames: Str, sources: [Text?]) -> KeyTable {
   values = surnames.words().list()
@@ -20,6 +20,7 @@ const by_surname: List<Rule> = [Rule { keys: ["surname"] }]
 test "pairs within a source aren't given, and don't use the budget" {
   plan = Plan.from_rules(shop_and_bank(), [], 4, by_surname)
   expect tuples(plan) == [(0, 3), (1, 3), (2, 4), (2, 5)] and plan.pair_count == 4
+  expect plan.summaries[0].pair_count == 4
   expect not plan.has_pair(0, 1) and not plan.has_pair(1, 0)
   expect Plan.from_rules(shop_and_bank(), [], 3, by_surname) fails :over_budget(3)
 }
@@ -45,4 +46,28 @@ test "a block is split for its number of records, whatever their sources" {
   table.add("year", record => if record < 2 { "1980" } else { "1990" })
   rule = Rule { keys: ["surname"], split: Split { above: 3, keys: ["year"] } }
   expect tuples(Plan.from_rules(table, [], 100, [rule])) == [(2, 3)]
+}
+
+const within_shop = Pair { first: 1, second: 0 }
+
+test "a known match within a source counts as known, and is missed" {
+  plan = Plan.learn(shop_and_bank(), [Pair { first: 0, second: 3 }, within_shop], 4)
+  expect plan.rules == by_surname and plan.summaries[0].known_found == 1
+  expect plan.known_count == 2 and plan.missed == [Pair { first: 0, second: 1 }]
+}
+
+test "learning from nothing but a match within a source gives no rules" {
+  plan = Plan.learn(shop_and_bank(), [within_shop], 4)
+  expect plan.rules.is_empty() and plan.pair_count == 0 and tuples(plan).is_empty()
+  expect plan.known_count == 1 and plan.missed == [Pair { first: 0, second: 1 }]
+}
+
+test "the learner takes the rule that gives fewer pairs, though its block is larger" {
+  var table =
+    table_of("Lee Lee Lee Lee Lee Kim Kim", [none, "old", "old", "old", "old", none, none])
+  table.add("town", record => if record < 2 or record > 4 { "York" } else { none })
+
+  // The five Lees make 4 pairs and the Kims make 1. The four in York make 6.
+  plan = Plan.learn(table, [Pair { first: 0, second: 1 }], 100, Options { max_keys_per_rule: 1 })
+  expect plan.rules == by_surname and plan.pair_count == 5
 }
