@@ -1,5 +1,6 @@
 // Groups records into blocks. Learning a plan does this thousands of times, so all of the blocks
 // share one list, and they're split by a counting sort.
+import ./dealing { cut_with, hand, place }
 import ./keys { Column }
 import ./pairs { Pair }
 import ./partition {
@@ -188,20 +189,28 @@ fn Blocks.add_parts(edit self, block: [Size], column: Column, edit splitter: Spl
 }
 
 // Cuts each block into the fewest runs of at most `limit` records, as evenly as it can.
-internal fn Blocks.cut(self, limit: Size) -> Blocks {
+internal fn Blocks.cut(self, limit: Size, sources: Sources) -> Blocks {
   require limit > 0
   claim every record: Size {
-    result.around(record) == run_with(@around(record), limit, record)
+    result.around(record) == cut_with(@around(record), limit, sources, record)
   }
 
   var runs = Blocks {}
   for at in 0..@count() {
     invariant every record: Size {
-      runs.around(record) == run_with(block_in(@lists[..at], record), limit, record)
+      runs.around(record) == cut_with(block_in(@lists[..at], record), limit, sources, record)
     }
 
     proof one_more_block(@lists, at)
-    runs.add_runs(@block(at), limit)
+    block = @block(at)
+    if block.size > limit { runs.cut_count += 1 }
+
+    // Lists usually come one after the other, so runs in record order would seldom mix them.
+    if block.size > limit and sources.are_mixed_in(block) {
+      runs.deal(block, block.size.ceil_div(limit), sources)
+    } else {
+      runs.add_runs(block, limit)
+    }
   }
 
   runs
@@ -216,7 +225,6 @@ fn Blocks.add_runs(edit self, block: [Size], limit: Size) {
   }
 
   count = block.size.ceil_div(limit)
-  if count > 1 { @cut_count += 1 }
   for run in 0..count {
     invariant every record: Size {
       @around(record)
@@ -230,4 +238,22 @@ fn Blocks.add_runs(edit self, block: [Size], limit: Size) {
     proof runs_are_in_order(block.size, count, run)
     @add(block[run * block.size / count..(run + 1) * block.size / count])
   }
+}
+
+// Lines a block up by source, and deals it to `count` runs in turn.
+fn Blocks.deal(edit self, block: [Size], count: Size, sources: Sources) {
+  require count > 0
+  proved require rises(block) and every record in block { @around(record) == [record] }
+  claim every record: Size {
+    @around(record)
+      == if block.has(record) {
+        hand(block, sources, count, place(block, sources, record) % count)
+      } else {
+        (old self).around(record)
+      }
+  }
+
+  var hands = List.filled(count, List<Size>())
+  for at, record in sources.line_up(block) { hands[at % count].push(record) }
+  for dealt in hands { @add(dealt.sorted()) }
 }

@@ -28,14 +28,14 @@ test "fewer than two records make no block" {
 }
 
 test "cutting makes even runs" {
-  expect lists(Blocks.of_all(7).cut(6)) == [[0, 1, 2], [3, 4, 5, 6]]
-  expect lists(Blocks.of_all(3).cut(2)) == [[1, 2]]
+  expect lists(Blocks.of_all(7).cut(6, no_sources)) == [[0, 1, 2], [3, 4, 5, 6]]
+  expect lists(Blocks.of_all(3).cut(2, no_sources)) == [[1, 2]]
 }
 
 test "cutting loses no record, and uses the fewest runs that are within the limit" {
   size = each(2..20)
   limit = each(3..8)
-  runs = Blocks.of_all(size).cut(limit)
+  runs = Blocks.of_all(size).cut(limit, no_sources)
   expect runs.members == Blocks.of_all(size).members
   expect runs.largest() <= limit and (runs.count() - 1) * limit < size
 }
@@ -55,4 +55,22 @@ test "the count and the sample have just the pairs that aren't within a source" 
   expect blocks.sample(100, sources)
     == pairs_of([(1, 6), (0, 1), (0, 6), (1, 5), (5, 6), (1, 2), (2, 6), (0, 2), (2, 5), (7, 8)])
   expect blocks.sample(3, sources) == pairs_of([(1, 6), (1, 5), (2, 6)])
+}
+
+test "a mixed block is dealt, and any other is cut in record order" {
+  expect lists(Blocks.of_all(7).cut(3, sources_of("b-aba-b"))) == [[1, 3, 4], [5, 6], [0, 2]]
+  expect lists(Blocks.of_all(4).cut(2, sources_of("aaa-"))) == [[1, 3], [0, 2]]
+  expect lists(Blocks.of_all(4).cut(2, sources_of(each("aaaab", "----b")))) == [[0, 1], [2, 3]]
+}
+
+type Few = Int where 0 <= it <= 30
+
+// The learner stops at the first limit that's over the budget, and searches limits by halves.
+test "a higher limit never gives fewer pairs" (unnamed: Few, a: Few, b: Few, c: Few) {
+  names = "a".repeat(a) + "-".repeat(unnamed) + "b".repeat(b) + "c".repeat(c)
+  sources = sources_of(names)
+  whole = Blocks.of_all(names.size)
+  expect List
+    .filled_by(names.size, at => whole.cut(at + 2, sources).pair_count(sources))
+    .is_sorted()
 }

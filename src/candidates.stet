@@ -175,5 +175,5 @@ fn subdivide(
   if parts.largest() <= above { return (rule, parts) }
 
   rule.max_block_size = above
-  (rule, parts.cut(above))
+  (rule, parts.cut(above, goal.table.sources))
 }

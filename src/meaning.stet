@@ -1,8 +1,9 @@
 // What a rule means, stated slowly and plainly for one record at a time. None of this is run. The
 // code that forms blocks is proved to agree with it.
+import ./dealing { cut_with }
 import ./keys { KeyTable }
 import ./pairs { Pair, PairSet, all_pairs, list_is_a_filter }
-import ./partition { everyone_with, run_with }
+import ./partition { everyone_with }
 import ./rules { Rule }
 
 // The pairs that some rules describe, in order.
@@ -23,7 +24,11 @@ pub spec fn block_of(table: KeyTable, rule: Rule, record: Size) -> [Size] {
   opaque
 
   block = uncut_block_of(table, rule, record)
-  if rule.max_block_size is some(limit) { run_with(block, limit, record) } else { block }
+  if rule.max_block_size is some(limit) {
+    cut_with(block, limit, table.sources, record)
+  } else {
+    block
+  }
 }
 
 pub spec fn uncut_block_of(table: KeyTable, rule: Rule, record: Size) -> [Size] {

@@ -6,8 +6,8 @@ import ./meaning { block_of, has_keys_of, split_by }
 import ./partition { everyone_with }
 
 // Records that have all of `keys`, and agree on each, form a block. Then `split` subdivides the
-// large blocks. Last, any block of more than `max_block_size` records is cut into even runs, in
-// record order.
+// large blocks. Last, any block of more than `max_block_size` records is cut into even runs. Those
+// are in record order, unless the block mixes sources, and then they're dealt like cards.
 pub data Rule { keys: List<Text>, split: Split? = none, max_block_size: BlockSize? = none }
   where keys.size > 0
 
@@ -61,7 +61,7 @@ internal fn Rule.blocks(self, table: KeyTable) -> Blocks {
     }
   }
 
-  if @max_block_size is some(limit) { blocks.cut(limit) } else { blocks }
+  if @max_block_size is some(limit) { blocks.cut(limit, table.sources) } else { blocks }
 }
 
 fn column_named(table: KeyTable, name: Str) -> read Column {

@@ -14,6 +14,7 @@ import ./matches
 import ./meaning { block_of, blocks_are_in_the_table, has_keys_of, is_set_of, described_pairs }
 import ./pairs { PairSet }
 import ./rules { BlockSize, Rule, Split }
+import ./sources { Sources }
 
 // Returns rules that make at most the budget's number of pairs between them.
 internal fn choose_rules(goal: Goal) -> List<Rule> {
@@ -277,10 +278,11 @@ fn Selection.add_with_looser_cut(edit self, original: Candidate, goal: Goal) -> 
   // the rest is tried, since a lower one may cost more if it overlaps the other rules less.
   most_pairs = goal.budget - @pair_count + min(@set.most_shared_with(uncut), @pair_count)
   sources = goal.table.sources
-  start = limits.partition_point(limit => cut_at(uncut, limit).pair_count(sources) > most_pairs)
+  start =
+    limits.partition_point(limit => cut_at(uncut, limit, sources).pair_count(sources) > most_pairs)
   for limit in limits[start..] {
     rule.max_block_size = limit
-    if @add_in_place_of(original, rule, cut_at(uncut, limit), goal) { return true }
+    if @add_in_place_of(original, rule, cut_at(uncut, limit, sources), goal) { return true }
   }
 
   false
@@ -307,8 +309,8 @@ fn Selection.add_in_place_of(
     and @add_if_affordable(Candidate.new(rule, blocks, found, goal.table.sources), goal)
 }
 
-fn cut_at(uncut: Blocks, limit: BlockSize?) -> Blocks {
-  if limit is some(size) { uncut.cut(size) } else { uncut }
+fn cut_at(uncut: Blocks, limit: BlockSize?, sources: Sources) -> Blocks {
+  if limit is some(size) { uncut.cut(size, sources) } else { uncut }
 }
 
 // Returns a limit for each size of block that `current` cuts and the ceiling allows, highest first.

@@ -25,6 +25,11 @@ internal fn Sources.is_shared(self, a: Int, b: Int) -> Bool {
   @code(a) != missing and @code(a) == @code(b)
 }
 
+// Whether these records neither all have the same source nor all have none.
+internal fn Sources.are_mixed_in(self, block: [Size]) -> Bool {
+  not @is_empty() and block.any(record => @code(record) != @code(block[0]))
+}
+
 // The records of a block with no source first, then each source's, and otherwise in record order.
 internal fn Sources.line_up(self, block: [Size]) -> List<Size> {
   var line = copy block

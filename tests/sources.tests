@@ -48,6 +48,36 @@ test "a block is split for its number of records, whatever their sources" {
   expect tuples(Plan.from_rules(table, [], 100, [rule])) == [(2, 3)]
 }
 
+fn cut_at(limit: Int) -> List<Rule> { [Rule { keys: ["surname"], max_block_size: limit }] }
+
+test "two lists in one block are dealt so that each run has both" {
+  table = table_of("Lee ".repeat(8), ["a", "a", "a", "a", "b", "b", "b", "b"])
+  plan = Plan.from_rules(table, [], 100, cut_at(4))
+  expect tuples(plan) == [(0, 4), (0, 6), (1, 5), (1, 7), (2, 4), (2, 6), (3, 5), (3, 7)]
+}
+
+test "records with no source are dealt first, and then each source's" {
+  table = table_of("Lee ".repeat(7), ["b", none, "a", "b", "a", none, "b"])
+  expect tuples(Plan.from_rules(table, [], 100, cut_at(3)))
+    == [(0, 2), (1, 3), (1, 4), (3, 4), (5, 6)]
+}
+
+test "sources line up by their first record in the table, and not in the block" {
+  // The Lees line up as 3, 1, 2, 4.
+  table = table_of("Kim Lee Lee Lee Lee", ["z", "a", "b", "z", "c"])
+  expect tuples(Plan.from_rules(table, [], 100, cut_at(2))) == [(1, 4), (2, 3)]
+}
+
+test "a block with no sources is cut in record order, though another record has one" {
+  table = table_of("Kim Lee Lee Lee Lee", ["old", none, none, none, none])
+  expect tuples(Plan.from_rules(table, [], 100, cut_at(2))) == [(1, 2), (3, 4)]
+}
+
+test "a block that's all one source counts as cut, though it has no pairs" {
+  plan = Plan.from_rules(table_of("Lee Lee Lee", ["a", "a", "a"]), [], 0, cut_at(2))
+  expect plan.pair_count == 0 and plan.summaries[0].blocks_cut == 1
+}
+
 const within_shop = Pair { first: 1, second: 0 }
 
 test "a known match within a source counts as known, and is missed" {
