@@ -46,6 +46,8 @@ pub data RuleSummary {
   known_found: Int,
   // The oversized blocks that were cut into runs, because the rule's keys didn't split them enough.
   blocks_cut: Int,
+  // Whether any record of the table has a source. If so, runs may not be in record order.
+  has_sources: Bool = false,
 }
 
 // Chooses rules that bring together as many of the known matches as it can in at most `budget`
@@ -111,6 +113,7 @@ fn summarize(blocks: Blocks, known: [Pair], table: KeyTable) -> RuleSummary {
     pair_count: blocks.pair_count(table.sources),
     known_found: matches.found_in(blocks, known, table.record_count).count(),
     blocks_cut: blocks.cut_count,
+    has_sources: not table.sources.is_empty(),
   }
 }
 
@@ -135,6 +138,7 @@ pub Plan is Shown {
       "Compare {@pair_count.with_noun("pair", "pairs")}, of a budget of {@budget.with_commas()}.",
     ]
 
+    if not @set.sources.is_empty() { lines.push("Records of the same source are never compared.") }
     for at, rule in @rules {
       lines.push("Rule {at + 1}: {rule}")
       lines.push("  {@summaries[at]}")
@@ -142,7 +146,11 @@ pub Plan is Shown {
 
     found = @known_count - @missed.size
     lines.push("Finds {found.with_commas()} of {known_matches_text(@known_count)}.")
-    for pair in @missed { lines.push("  misses records {pair}") }
+    for pair in @missed {
+      reason = @set.sources.shared_name(pair.first, pair.second).map(name => ", both from {name}")
+      lines.push("  misses records {pair}{reason else ""}")
+    }
+
     lines.join("\n")
   }
 }
@@ -151,7 +159,8 @@ pub RuleSummary is Shown {
   fn text(self) -> Text {
     counts = "{@pair_count.with_noun("pair", "pairs")}, with {known_matches_text(@known_found)}"
     if @blocks_cut == 0 { return counts }
-    "{counts}; {@blocks_cut.with_noun("oversized block", "oversized blocks")} cut in record order"
+    cut = if @has_sources { "cut" } else { "cut in record order" }
+    "{counts}; {@blocks_cut.with_noun("oversized block", "oversized blocks")} {cut}"
   }
 }
 

@@ -25,6 +25,10 @@ internal fn Sources.is_shared(self, a: Int, b: Int) -> Bool {
   @code(a) != missing and @code(a) == @code(b)
 }
 
+internal fn Sources.shared_name(self, a: Size, b: Size) -> Str? {
+  if @is_shared(a, b) { @names[@code(a)] } else { none }
+}
+
 // Whether these records neither all have the same source nor all have none.
 internal fn Sources.are_mixed_in(self, block: [Size]) -> Bool {
   not @is_empty() and block.any(record => @code(record) != @code(block[0]))

@@ -54,6 +54,7 @@ test "two lists in one block are dealt so that each run has both" {
   table = table_of("Lee ".repeat(8), ["a", "a", "a", "a", "b", "b", "b", "b"])
   plan = Plan.from_rules(table, [], 100, cut_at(4))
   expect tuples(plan) == [(0, 4), (0, 6), (1, 5), (1, 7), (2, 4), (2, 6), (3, 5), (3, 7)]
+  expect "{plan.summaries[0]}" == "8 pairs, with 0 known matches; 1 oversized block cut"
 }
 
 test "records with no source are dealt first, and then each source's" {
@@ -70,7 +71,9 @@ test "sources line up by their first record in the table, and not in the block" 
 
 test "a block with no sources is cut in record order, though another record has one" {
   table = table_of("Kim Lee Lee Lee Lee", ["old", none, none, none, none])
-  expect tuples(Plan.from_rules(table, [], 100, cut_at(2))) == [(1, 2), (3, 4)]
+  plan = Plan.from_rules(table, [], 100, cut_at(2))
+  expect tuples(plan) == [(1, 2), (3, 4)]
+  expect "{plan.summaries[0]}" == "2 pairs, with 0 known matches; 1 oversized block cut"
 }
 
 test "a block that's all one source counts as cut, though it has no pairs" {
@@ -84,6 +87,28 @@ test "a known match within a source counts as known, and is missed" {
   plan = Plan.learn(shop_and_bank(), [Pair { first: 0, second: 3 }, within_shop], 4)
   expect plan.rules == by_surname and plan.summaries[0].known_found == 1
   expect plan.known_count == 2 and plan.missed == [Pair { first: 0, second: 1 }]
+  expect "{plan}" == """
+    Compare 4 pairs, of a budget of 4.
+    Records of the same source are never compared.
+    Rule 1: same surname
+      4 pairs, with 1 known match
+    Finds 1 of 2 known matches.
+      misses records 0 and 1, both from shop
+    """
+}
+
+test "a missed match names a source only if both records have it" {
+  table = table_of("A B C D E F", ["shop", none, " Bank", "shop", " Bank", none])
+  known = [(0, 1), (0, 2), (1, 5), (4, 2)].map(((first, second)) => Pair { first, second })
+  expect "{Plan.from_rules(table, known, 0, [])}" == """
+    Compare 0 pairs, of a budget of 0.
+    Records of the same source are never compared.
+    Finds 0 of 4 known matches.
+      misses records 0 and 1
+      misses records 0 and 2
+      misses records 1 and 5
+      misses records 2 and 4, both from  Bank
+    """
 }
 
 test "learning from nothing but a match within a source gives no rules" {
