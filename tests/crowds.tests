@@ -9,7 +9,13 @@ const key_count = 6
 
 type Record = [Value; key_count]
 
-data Case { records: List<Record>, known: List<Pair>, budget: Size, options: Options }
+data Case {
+  records: List<Record>,
+  known: List<Pair>,
+  budget: Size,
+  options: Options,
+  sources: List<Value> = [],
+}
 
 fn case_of(seed: u64) -> Case {
   var rng = random.new(seed), records = List<Record>(), known = List<Pair>()
@@ -49,6 +55,25 @@ fn case_of(seed: u64) -> Case {
   Case { records, known, budget: rng.below(250 << rng.below(5)), options }
 }
 
+// The same records, as two lists, as new records among old ones, or from a jumble of sources.
+fn case_with_sources(seed: u64) -> Case {
+  var case = case_of(seed), rng = random.new(~seed)
+  layout = rng.below(4)
+  boundary = rng.below(case.records.size)
+  for record in 0..case.records.size {
+    case.sources.push(match layout {
+      0 => if record < boundary or rng.below(4) == 0 { :y } else { :x }
+      1 => if rng.below(6) == 0 { :absent } else { :x }
+      2 => if rng.below(2) == 0 { :x } else { :y }
+      else => new_value(edit rng, 30)
+    })
+  }
+
+  // There are fewer pairs to pay for.
+  case.budget /= 1 + rng.below(4)
+  case
+}
+
 fn new_record(edit rng: random.Rng, percent_missing: Int) -> Record {
   var record: Record = [:absent; key_count]
   for edit value in record { value = new_value(edit rng, percent_missing) }
@@ -65,7 +90,7 @@ fn new_value(edit rng: random.Rng, percent_missing: Int) -> Value {
 
 fn Case.request(self) -> Request {
   Request {
-    table: model.table_of(@records),
+    table: model.table_of(@records, @sources),
     key_names: model.key_names,
     known: @known,
     budget: @budget,
@@ -77,18 +102,23 @@ fn Case.learn(self) -> Plan { @request().learn() }
 
 fn Case.found_by(self, rules: [Rule]) -> Int {
   @known.count(
-    pair => rules.any(rule => model.block_of(@records, rule, pair.first).has(pair.second))
+    pair => @is_findable(pair)
+      and rules.any(rule => model.block_of(@records, rule, pair.first, @sources).has(pair.second))
   )
 }
 
+fn Case.is_findable(self, pair: Pair) -> Bool {
+  not model.have_same_source(@sources, pair.first, pair.second)
+}
+
 fn Case.expect_good(self, plan: Plan) {
-  model.expect_sound(plan, @records, @known, @budget)
+  model.expect_sound(plan, @records, @known, @budget, @sources)
   expect plan.rules.size <= @options.max_rules
   for at, rule in plan.rules {
     expect rule.keys.size <= @options.max_keys_per_rule
     if @options.max_block_size is some(ceiling) {
       for record in 0..@records.size {
-        expect model.block_of(@records, rule, record).size <= ceiling
+        expect model.block_of(@records, rule, record, @sources).size <= ceiling
       }
     }
 
@@ -99,7 +129,7 @@ fn Case.expect_good(self, plan: Plan) {
     // Blocks are cut only if the budget or the ceiling calls for it.
     if plan.summaries[at].blocks_cut > 0 and @options.max_block_size is none {
       whole = Rule { ..rule, max_block_size: none }
-      expect model.pairs_of(@records, others + [whole]).size > @budget
+      expect model.pairs_of(@records, others + [whole], @sources).size > @budget
     }
   }
 }
@@ -112,8 +142,19 @@ test "a plan for a crowded table is sound, within its limits, and the same each 
   expect case.learn().rules == plan.rules
 }
 
-fn expect_well_spent(seed: u64) {
-  case = case_of(seed)
+test "a plan for records with sources is sound, and owes nothing to matches within one" (
+  seed: u64,
+) {
+  set_time_limit(120s)
+  case = case_with_sources(seed)
+  plan = case.learn()
+  case.expect_good(plan)
+  findable = case.known.filter(pair => case.is_findable(pair))
+  expect plan.rules
+    == if findable.is_empty() { [] } else { Case { ..case, known: findable }.learn().rules }
+}
+
+fn expect_well_spent(case: Case) {
   request = case.request()
   plan = request.learn()
   request.expect_no_match_within_reach(plan)
@@ -130,16 +171,21 @@ fn expect_well_spent(seed: u64) {
 
 test "a plan for a crowded table makes good use of its budget" (seed: u64) {
   set_time_limit(120s)
-  expect_well_spent(seed)
+  expect_well_spent(case_of(seed))
+}
+
+test "a plan for records with sources makes good use of its budget" (seed: u64) {
+  set_time_limit(120s)
+  expect_well_spent(case_with_sources(seed))
 }
 
 // Few cases call for these, so generated ones would seldom try them.
 test "the budget is well spent in the rarer cases too" {
   set_time_limit(120s)
-  for seed in 120..300 { expect_well_spent(u64(seed)) }
+  for seed in 120..300 { expect_well_spent(case_of(u64(seed))) }
 
   // The greedy search stops at four rules, though a fifth fits.
-  expect_well_spent(1617)
+  expect_well_spent(case_of(1617))
 }
 
 // Without this, a change to the cases could leave the test above with only easy ones.
@@ -160,4 +206,19 @@ test "crowded tables call for many rules, splits at each size, and cuts in sever
       plan => plan.rules.any(rule => rule.split is some(split) and split.above == size)
     )
   }
+}
+
+test "tables with sources call for splits and cuts too, and have matches within a source" {
+  set_time_limit(120s)
+  var plans = List<Plan>()
+  for seed in 0..60 {
+    case = case_with_sources(u64(seed))
+    expect_well_spent(case)
+    plans.push(case.learn())
+  }
+
+  expect plans.count(plan => plan.rules.size >= 3) >= 10
+  expect plans.count(plan => plan.rules.any(rule => rule.split is not none)) >= 10
+  expect plans.count(plan => plan.summaries.any(summary => summary.blocks_cut > 0)) >= 10
+  expect plans.count(plan => "{plan}".contains("both from")) >= 10
 }

@@ -1,5 +1,5 @@
 import blocking { Pair, Plan, Rule, Split }
-import ./model { Key, Record, Records }
+import ./model { Key, Record, Records, Value }
 
 type SmallLimit = Int where 2 <= it <= 5
 
@@ -26,14 +26,32 @@ test "a plan gives just the pairs that its rules describe, if they fit the budge
   sketches: List<RuleSketch>,
   picks: List<(u8, u8)>,
 ) {
-  table = model.table_of(records)
+  expect_rules_followed(records, [], sketches, picks)
+}
+
+test "the same is true of records that have sources" (
+  records: Records,
+  sources: [Value; 24],
+  sketches: List<RuleSketch>,
+  picks: List<(u8, u8)>,
+) {
+  expect_rules_followed(records, sources[..records.size], sketches, picks)
+}
+
+fn expect_rules_followed(
+  records: Records,
+  sources: [Value],
+  sketches: [RuleSketch],
+  picks: [(u8, u8)],
+) {
+  table = model.table_of(records, sources)
   known = model.matches_of(picks, records.size)
   rules = sketches.map(rule_of)
-  needed = model.pairs_of(records, rules).size
+  needed = model.pairs_of(records, rules, sources).size
 
   plan = Plan.from_rules(table, known, needed, rules)
   expect plan.rules == rules
-  model.expect_sound(plan, records, known, needed)
+  model.expect_sound(plan, records, known, needed, sources)
   if needed > 0 {
     expect Plan.from_rules(table, known, needed - 1, rules) fails :over_budget(_)
   }

@@ -11,17 +11,28 @@ pub type Records = List<Record> where it.size <= 24
 // A record with n values has the first n of these keys.
 pub const key_names: List<Text> = ["a", "b", "c", "d", "e", "f"]
 
-pub fn table_of<n>(records: [[Value; n]]) -> KeyTable {
+// Wherever `sources` is given, it has one for each record. If it's empty, the table never gets any.
+pub fn table_of<n>(records: [[Value; n]], sources: [Value] = []) -> KeyTable {
   var table = KeyTable.new(records.size)
-  for key, name in key_names[..n] {
-    table.add(name, record => match records[record][key] {
-      :absent => none
-      :blank => ""
-      :x | :y | :z => records[record][key].name
-    })
-  }
-
+  if not sources.is_empty() { table.set_sources(record => text_of(sources[record])) }
+  for key, name in key_names[..n] { table.add(name, record => text_of(records[record][key])) }
   table
+}
+
+fn text_of(value: Value) -> Text? {
+  match value {
+    :absent => none
+    :blank => ""
+    :x | :y | :z => value.name
+  }
+}
+
+fn source_of(sources: [Value], record: Size) -> Value? {
+  if sources.is_empty() or sources[record] is (:absent | :blank) { none } else { sources[record] }
+}
+
+pub fn have_same_source(sources: [Value], a: Size, b: Size) -> Bool {
+  source_of(sources, a) is not none and source_of(sources, a) == source_of(sources, b)
 }
 
 // Turns any numbers into matches between different records, which may be reversed or repeated.
@@ -54,17 +65,42 @@ pub fn uncut_block_of<n>(records: [[Value; n]], rule: Rule, record: Size) -> Lis
 }
 
 // The block that a rule puts a record in, which is empty if it's in none.
-pub fn block_of<n>(records: [[Value; n]], rule: Rule, record: Size) -> List<Size> {
+pub fn block_of<n>(
+  records: [[Value; n]],
+  rule: Rule,
+  record: Size,
+  sources: [Value] = [],
+) -> List<Size> {
   block = uncut_block_of(records, rule, record)
   limit = rule.max_block_size else return block
   var runs = 1
   while runs * limit < block.size { runs += 1 }
+  if block.any(other => source_of(sources, other) != source_of(sources, record)) {
+    return deal(block, runs, sources).first_where(run => run.has(record)) else panic("it was dealt")
+  }
+
   for run in 0..runs {
     part = block[run * block.size / runs..(run + 1) * block.size / runs]
     if part.has(record) { return part }
   }
 
   []
+}
+
+fn deal(block: [Size], run_count: Size, sources: [Value]) -> List<List<Size>> {
+  var turns: List<Value?> = [none]
+  for record in 0..sources.size { turns.push_unique(source_of(sources, record)) }
+
+  var runs = List.filled(run_count, List<Size>()), next = 0
+  for source in turns {
+    for record in block {
+      if source_of(sources, record) != source { continue }
+      runs[next].push(record)
+      next = if next == run_count - 1 { 0 } else { next + 1 }
+    }
+  }
+
+  runs
 }
 
 // Each block is counted at its first record.
@@ -79,11 +115,12 @@ fn blocks_cut<n>(records: [[Value; n]], rule: Rule) -> Int {
   count
 }
 
-pub fn pairs_of<n>(records: [[Value; n]], rules: [Rule]) -> List<Pair> {
+pub fn pairs_of<n>(records: [[Value; n]], rules: [Rule], sources: [Value] = []) -> List<Pair> {
   var pairs = List<Pair>()
   for first in 0..records.size {
-    blocks = rules.map(rule => block_of(records, rule, first))
+    blocks = rules.map(rule => block_of(records, rule, first, sources))
     for second in first + 1..records.size {
+      if have_same_source(sources, first, second) { continue }
       if blocks.any(block => block.has(second)) { pairs.push(Pair { first, second }) }
     }
   }
@@ -96,9 +133,16 @@ pub fn is_known(known: [Pair], pair: Pair) -> Bool {
 }
 
 // Expects all that the spec promises of a plan, whichever rules it has.
-pub fn expect_sound<n>(plan: Plan, records: [[Value; n]], known: [Pair], budget: Size) {
+pub fn expect_sound<n>(
+  plan: Plan,
+  records: [[Value; n]],
+  known: [Pair],
+  budget: Size,
+  sources: [Value] = [],
+) {
   pairs = plan.pairs().list()
-  expect pairs == pairs_of(records, plan.rules)
+  expect pairs == pairs_of(records, plan.rules, sources)
+  expect not pairs.any(pair => have_same_source(sources, pair.first, pair.second))
   expect pairs.size == plan.pair_count and pairs.size <= budget
   given = Set.of(pairs)
   expect given.size == pairs.size
@@ -123,7 +167,7 @@ pub fn expect_sound<n>(plan: Plan, records: [[Value; n]], known: [Pair], budget:
 
   expect plan.summaries.size == plan.rules.size
   for at, rule in plan.rules {
-    own = pairs_of(records, [rule])
+    own = pairs_of(records, [rule], sources)
     expect plan.summaries[at].pair_count == own.size
     expect plan.summaries[at].known_found == own.count(pair => is_known(known, pair))
     expect plan.summaries[at].blocks_cut == blocks_cut(records, rule)
