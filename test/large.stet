@@ -1,10 +1,14 @@
 // Learns plans for large tables, and checks each plan against the pairs that it then streams.
-import blocking { KeyTable, Pair, Plan }
+import blocking { KeyTable, Pair, Plan, Rule }
 import ../demo/people
 
 fn main() {
   learns_from_messy_customers()
   survives_identical_records()
+  checks_new_customers_against_old()
+  skips_the_pairs_of_a_huge_source(new_records: [200_000, 200_001], old_match: 0)
+  skips_the_pairs_of_a_huge_source(new_records: [0, 100_000], old_match: 200_001)
+  deals_a_huge_block()
 }
 
 fn learns_from_messy_customers() {
@@ -26,6 +30,58 @@ fn survives_identical_records() {
   plan = Plan.learn(table, known, budget: 1_000_000)
   check_stream(plan, known, budget: 1_000_000)
   if plan.missed != [known[1]] { panic("the neighbors should have been found:\n{plan}") }
+}
+
+fn checks_new_customers_against_old() {
+  customers = people.make_up(100_000, seed: 7)
+  old_count = 90_000
+  var table = people.keys_of(customers.people)
+  duplicates = customers.duplicates.filter(pair => pair.second >= old_count)
+  known = duplicates[..500]
+  without_sources = Plan.learn(table, known, budget: 40_000)
+
+  table.set_sources(record => if record < old_count { "old" } else { none })
+  plan = Plan.learn(table, known, budget: 40_000)
+  check_stream(plan, known, budget: 40_000)
+  if plan.pairs().any(pair => pair.second < old_count) { panic("old records are paired:\n{plan}") }
+
+  // The budget that went on old records should now find more of the other duplicates.
+  unknown = duplicates[known.size..]
+  found = unknown.count(pair => plan.has_pair(pair.first, pair.second))
+  found_before = unknown.count(pair => without_sources.has_pair(pair.first, pair.second))
+  if found <= found_before {
+    panic("it finds {found}, and {found_before} without sources")
+  }
+}
+
+// Visiting the 20 billion pairs of old records would take minutes, each time that it was done.
+fn skips_the_pairs_of_a_huge_source(new_records: [Size], old_match: Size) {
+  start = Clock.monotonic()
+  var table = KeyTable.new(200_002)
+  table.add("surname", _ => "Lee")
+  table.set_sources(record => if new_records.has(record) { none } else { "old" })
+  known = [Pair { first: min(old_match, new_records[0]), second: max(old_match, new_records[0]) }]
+  plan = Plan.learn(table, known, budget: 400_001)
+  check_stream(plan, known, budget: 400_001)
+  if plan.rules != [Rule { keys: ["surname"] }] or plan.pair_count != 400_001 {
+    panic("the block should be whole:\n{plan}")
+  }
+
+  if not plan.missed.is_empty() { panic("the match should have been found:\n{plan}") }
+  if Clock.monotonic() - start > 10s { panic("the pairs within a source took time") }
+}
+
+// In record order, just one of the runs could have had records from both lists.
+fn deals_a_huge_block() {
+  var table = KeyTable.new(200_000)
+  table.add("surname", _ => "Lee")
+  table.set_sources(record => if record < 100_000 { "shop" } else { "bank" })
+  known = [Pair { first: 0, second: 100_000 }]
+  plan = Plan.learn(table, known, budget: 1_000_000)
+  check_stream(plan, known, budget: 1_000_000)
+  if plan.pair_count != 400_000 or not plan.missed.is_empty() {
+    panic("each run should have four records of each list:\n{plan}")
+  }
 }
 
 fn check_stream(plan: Plan, known: [Pair], budget: Size) {
