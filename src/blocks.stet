@@ -1,6 +1,6 @@
 // Groups records into blocks. Learning a plan does this thousands of times, so all of the blocks
 // share one list, and they're split by a counting sort.
-import ./dealing { cut_with, hand, place }
+import ./dealing { cut_with, dealt_from, hand, place, sorted_hand_is_exact }
 import ./keys { Column }
 import ./pairs { Pair }
 import ./partition {
@@ -253,7 +253,28 @@ fn Blocks.deal(edit self, block: [Size], count: Size, sources: Sources) {
       }
   }
 
+  line = sources.line_up(block)
   var hands = List.filled(count, List<Size>())
-  for at, record in sources.line_up(block) { hands[at % count].push(record) }
-  for dealt in hands { @add(dealt.sorted()) }
+  for at, record in line {
+    invariant every run, dealt in hands {
+      dealt == dealt_from(line[..at], block, sources, count, run)
+    }
+
+    hands[at % count].push(record)
+  }
+
+  for run, dealt in hands {
+    invariant every record: Size {
+      @around(record)
+        == if block.has(record) and place(block, sources, record) % count < run {
+          hand(block, sources, count, place(block, sources, record) % count)
+        } else {
+          (old self).around(record)
+        }
+    }
+
+    in_order = dealt.sorted()
+    proof sorted_hand_is_exact(block, line, sources, count, run, in_order)
+    @add(in_order)
+  }
 }

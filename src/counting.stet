@@ -1,12 +1,13 @@
 // Why counting each rule's new pairs, block by block, gives the exact total. None of this is run.
 import ./blocks { Blocks }
-import ./keys { KeyTable }
+import ./keys { KeyTable, missing }
 import ./meaning {
   block_of, blocks_are_in_the_table, is_set_of, joins, described_pairs, set_has_the_pairs,
 }
 import ./pairs { Pair, PairSet, all_pairs, is_rising, list_is_exact }
 import ./partition { block_in, is_partition, one_more_block, rises }
 import ./rules { Rule }
+import ./sources { Sources }
 
 // The pairs that share a block, in the order that they're counted.
 internal spec fn pairs_in(blocks: [List<Size>]) -> [Pair] {
@@ -59,6 +60,36 @@ internal proof fn counts_one_more_record(
 
   fewer_records_count_less(set, block, position + 1)
   fewer_blocks_count_less(set, blocks, at + 1)
+}
+
+spec fn outside(records: [Size], sources: Sources, record: Size) -> [Size] {
+  records.filter(other => not sources.is_shared(other, record))
+}
+
+// Whether these are the records of `seen` that aren't of its last record's source, if it has one.
+internal spec fn are_outsiders(outsiders: [Size], seen: [Size], sources: Sources) -> Bool {
+  last = seen.last() else return outsiders.is_empty()
+  sources.code(last) == missing or outsiders == outside(seen, sources, last)
+}
+
+// A record's new pairs are all with outsiders, and those stay the same while the source does.
+internal proof fn outsiders_are_enough(set: PairSet, block: [Size], position: Int) {
+  require 0 <= position < block.size
+
+  spec record = block[position]
+  spec outsiders = outside(block[..position], set.sources, record)
+
+  claim block[..position].count(earlier => is_new(set, earlier, record))
+    == outsiders.count(earlier => not set.joins(earlier, record))
+  claim if set.sources.code(record) == missing {
+    outsiders == block[..position]
+  } else {
+    outside(block[..position + 1], set.sources, record) == outsiders
+  }
+
+  claim if position > 0 and set.sources.is_shared(block[position - 1], record) {
+    outsiders == outside(block[..position], set.sources, block[position - 1])
+  }
 }
 
 proof fn fewer_records_count_less(set: PairSet, block: [Size], size: Int) {

@@ -3,7 +3,7 @@
 import ./dealing { cut_with }
 import ./keys { KeyTable }
 import ./pairs { Pair, PairSet, all_pairs, list_is_a_filter }
-import ./partition { everyone_with }
+import ./partition { everyone_with, rises }
 import ./rules { Rule }
 
 // The pairs that some rules describe, in order.
@@ -47,6 +47,7 @@ pub spec fn split_by(
   record: Size,
 ) -> [Size] {
   claim every other in result { block.has(other) }
+  claim if rises(block) { rises(result) }
 
   name = names.last() else return block
   at = table.position(name) else return []

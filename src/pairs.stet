@@ -4,7 +4,10 @@
 // those chains, which puts the pairs in order and makes the repeats meet. A second link jumps over
 // the records of one source, so the pairs within it take no time.
 import ./blocks { Blocks }
-import ./counting { counts_one_more_record, new_count, new_count_before, pairs_in }
+import ./counting {
+  are_outsiders, counts_one_more_record, new_count, new_count_before, outsiders_are_enough,
+  pairs_in,
+}
 import ./keys { missing }
 import ./sources { PairCounter, Sources }
 
@@ -298,8 +301,10 @@ internal fn PairSet.count_new(self, blocks: Blocks, limit: Size) -> Size? {
     var outsiders = List<Size>()
     for position, record in block {
       invariant count == new_count_before(self, blocks.lists, at, position) and count <= limit
+      invariant are_outsiders(outsiders, block[..position], @sources)
 
       proof counts_one_more_record(self, blocks.lists, at, position)
+      proof outsiders_are_enough(self, block, position)
       if @sources.code(record) == missing {
         count += block[..position].count(earlier => not @has(earlier, record))
       } else {

@@ -1,15 +1,16 @@
 // This file is only here for its proofs, which say what a caller sees on running a plan's iterator
 // to its end.
+import ./dealing { cut_runs_are_short }
 import ./keys { KeyTable }
 import ./goal { Options }
 import ./meaning { block_of, blocks_agree_on_keys, described_pairs, split_by, splits_only_narrow }
 import ./pairs { Pair }
-import ./partition { everyone_with, runs_are_short }
+import ./partition { everyone_with }
 import ./plan { Plan }
 import ./rules { Rule }
 
 // Two records agree on a key just when the caller gave both the same value, and it isn't missing.
-// Adding a key leaves the others alone.
+// Adding a key leaves the others alone, and the sources too.
 pub fn keys_agree_as_given(edit table: KeyTable, name: Str, values: [Text?]) {
   require values.size == table.record_count
   claim fails == (old table).has_key(name)
@@ -34,7 +35,23 @@ pub fn keys_agree_as_given(edit table: KeyTable, name: Str, values: [Text?]) {
     }
   }
 
+  claim table.sources == (old table).sources
+
   table.add(name, record => values[record])
+}
+
+// Two records have the same source just when the caller last gave both the same name, and it isn't
+// none or blank. Giving sources leaves the keys alone.
+pub fn sources_are_as_given(edit table: KeyTable, names: [Text?]) {
+  require names.size == table.record_count
+  claim table.record_count == names.size and identical(table.columns, (old table).columns)
+  claim every a, name in names {
+    every b, other in names {
+      table.have_same_source(a, b) == (name is some(text) and not text.is_blank() and other == name)
+    }
+  }
+
+  table.set_sources(record => names[record])
 }
 
 // No pair comes twice, either way round, and no record is paired with itself.
@@ -199,7 +216,7 @@ pub proof fn no_block_is_oversized(table: KeyTable, rule: Rule, record: Size) {
   claim if rule.max_block_size is some(limit) { block_of(table, rule, record).size <= limit }
 
   if rule.max_block_size is some(limit) {
-    runs_are_short(meaning.uncut_block_of(table, rule, record), limit, record)
+    cut_runs_are_short(meaning.uncut_block_of(table, rule, record), limit, table.sources, record)
   }
 }
 

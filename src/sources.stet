@@ -1,5 +1,7 @@
 // Which list each record came from. Two records of the same source are never a pair.
+import ./dealing { is_line_of, sorting_lines_up }
 import ./keys { Code, missing }
+import ./partition { rises }
 
 internal type Sources {
   // For each record, the position of its source in `names`, or `missing`. It's empty if no record
@@ -36,8 +38,11 @@ internal fn Sources.are_mixed_in(self, block: [Size]) -> Bool {
 
 // The records of a block with no source first, then each source's, and otherwise in record order.
 internal fn Sources.line_up(self, block: [Size]) -> List<Size> {
+  claim if rises(block) { is_line_of(result, block, self) }
+
   var line = copy block
   line.sort_by_int(record => @code(record))
+  prove if rises(block) { is_line_of(line, block, self) } by { sorting_lines_up(line, block, self) }
   line
 }
 
