@@ -64,9 +64,13 @@ fn encode<E>(
   record_count: Size,
   value_of: fn(Size) -> Text? fails E,
 ) -> (List<Code>, Map<Text, Code>) fails E {
+  claim if succeeds { is_in_order(result.0) }
+
   var known = Map<Text, Code>(), codes = List<Code>()
   for record in 0..record_count {
     invariant codes.size == record and is_numbered(known)
+    invariant every code in 0..known.size { codes.has(code) }
+    invariant is_in_order(codes)
     invariant every done, code in codes {
       if value_of(done) returns given { is_code_of(code, given, known) }
     }
@@ -85,6 +89,13 @@ fn encode<E>(
 spec fn is_numbered(known: Map<Text, Code>) -> Bool {
   every value, code in known {
     0 <= code < known.size and every other, its_code in known { other == value or its_code != code }
+  }
+}
+
+// Whether each code first appears after all the lower ones have.
+spec fn is_in_order(codes: [Code]) -> Bool {
+  every at, code in codes {
+    every lower in 0..code { codes[..at].has(lower) }
   }
 }
 

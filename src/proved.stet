@@ -1,7 +1,7 @@
 // This file is only here for its proofs, which say what a caller sees on running a plan's iterator
 // to its end.
 import ./dealing { cut_runs_are_short }
-import ./keys { KeyTable }
+import ./keys { KeyTable, missing }
 import ./goal { Options }
 import ./meaning { block_of, blocks_agree_on_keys, described_pairs, split_by, splits_only_narrow }
 import ./pairs { Pair }
@@ -51,7 +51,38 @@ pub fn sources_are_as_given(edit table: KeyTable, names: [Text?]) {
     }
   }
 
+  // Records with no source line up first, and then the sources in the order of their first records.
+  claim every a, name in names {
+    (table.sources.code(a) == missing) == not (name is some(text) and not text.is_blank())
+  }
+
+  claim every a, name in names {
+    every b in 0..names.size {
+      if missing < table.sources.code(a) < table.sources.code(b) { names[..b].has(name) }
+    }
+  }
+
   table.set_sources(record => names[record])
+  prove every a, name in names {
+    every b in 0..names.size {
+      if missing < table.sources.code(a) < table.sources.code(b) { names[..b].has(name) }
+    }
+  } by {
+    spec first = table.sources.codes[..b].find(table.sources.code(a)) else -1
+    prove 0 <= first < b
+    prove table.have_same_source(a, first)
+    prove names[..b][first] == name
+  }
+}
+
+data Unreadable {}
+
+// If a record's source can't be worked out, the table is as it was.
+pub fn failing_sources_change_nothing(edit table: KeyTable, names: [Text?], unreadable: Size) {
+  require names.size == table.record_count
+  claim if fails { identical(table, old table) }
+
+  table.set_sources(record => if record == unreadable { fail Unreadable {} } else { names[record] })
 }
 
 // No pair comes twice, either way round, and no record is paired with itself.

@@ -6,7 +6,7 @@ import ./partition { rises }
 internal type Sources {
   // For each record, the position of its source in `names`, or `missing`. It's empty if no record
   // has a source, so that such a table pays nothing for them.
-  codes: List<Code>,
+  internal readonly codes: List<Code>,
   // In the order of each source's first record.
   names: List<Text>,
 }
