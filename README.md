@@ -44,11 +44,55 @@ Cy Young / Cy Yong
 
 demo/main.stet learns a plan for 20,000 messy customers. Build it with `stet build demo/main.stet -o tmp/demo`, and run `tmp/demo`.
 
+## Linking two lists
+If each list is free of duplicates, put both in one table and give each record its list's name as its source. Two records of the same source are never a pair, and such pairs use none of your budget.
+
+```stet
+import local/blocking { KeyTable, Pair, Plan }
+
+fn main() {
+  shop: List<Text> = ["Lee", "Lee", "Kim"]
+  bank: List<Text> = ["Lee", "Kim", "Kim"]
+  surnames = shop + bank
+
+  var table = KeyTable.new(surnames.size)
+  table.add("surname", at => surnames[at])
+  table.set_sources(at => if at < shop.size { "shop" } else { "bank" })
+
+  plan = Plan.learn(table, [Pair { first: 0, second: 3 }], budget: 4)
+  Console.print("{plan}")
+
+  // The lower record comes first, so here that's always the shop's.
+  for pair in plan.pairs() { Console.print("shop {pair.first} / bank {pair.second - shop.size}") }
+}
+```
+```text
+Compare 4 pairs, of a budget of 4.
+Records of the same source are never compared.
+Rule 1: same surname
+  4 pairs, with 1 known match
+Finds 1 of 1 known match.
+shop 0 / bank 0
+shop 1 / bank 0
+shop 2 / bank 1
+shop 2 / bank 2
+```
+There may be any number of sources, in any order. A known match within one source is always missed, and the learner ignores it, so learn from matches across the lists.
+
+## Checking new records against old
+Give the cleaned records a source, and the new ones none. A record with no source may be paired with any other, so each new record is compared with the old ones and with the other new ones. Here the first `old_count` records are the old ones:
+
+```stet
+table.set_sources(at => if at < old_count { "old" } else { none })
+```
+If the new records have no duplicates among themselves, give them a source too.
+
 ## Calls
 | Call | What it does |
 |-|-|
 | `KeyTable.new(record_count)` | Starts a table with no keys. |
 | `table.add(name, value_of)` | Adds a key. Values are compared byte for byte, so fold their case and spacing yourself. |
+| `table.set_sources(source_of)` | Gives each record a source, in place of any that it had, before or after the keys. Names are compared byte for byte, and a blank one is none. |
 | `Plan.learn(table, known, budget, options)` | Chooses rules that find as many known matches as it can within the budget, and then as few pairs as it can. |
 | `Plan.from_rules(table, known, budget, rules)` | Uses rules that you wrote, or learned from other records. It fails if they make more pairs than the budget. |
 | `plan.pairs()` | Iterates over the pairs in order, each with `first < second`. They're never all in memory. |
@@ -59,10 +103,10 @@ demo/main.stet learns a plan for 20,000 messy customers. Build it with `stet bui
 `Options {}` can be left out. It has `max_rules` (5), `max_keys_per_rule` (3) and `max_block_size` (none).
 
 ## Rules
-A pair is produced if any rule puts both records in one block. A rule has up to three steps:
+A pair is produced if any rule puts both records in one block, and they aren't of the same source. A block's size is its number of records, whatever their sources. A rule has up to three steps:
 1. Records that have all of its `keys`, and agree on them, form a block.
 2. `split` subdivides the oversized blocks by further keys, as in "same surname, splitting blocks of more than 16 by birth year, then postal code". Rare surnames then need no other agreement. A record that lacks the key that splits its block drops out of it.
-3. A block that still has more than `max_block_size` records is cut into even runs, in record order. The learner does this only to fit the budget or your `max_block_size`, and the plan says how many blocks it cut.
+3. A block that still has more than `max_block_size` records is cut into even runs. They're in record order if its records all have the same source, or all have none. Otherwise they're dealt like cards, so that the runs mix the sources: first the records with no source, then each source's, with the sources in the order of their first record in the table. The learner cuts only to fit the budget or your `max_block_size`, and the plan says how many blocks it cut.
 
 ## What to expect
 - The search is greedy, so a plan may not be the best possible.
@@ -70,11 +114,14 @@ A pair is produced if any rule puts both records in one block. A rule has up to 
 - Give a placeholder such as "n/a" as none. Otherwise it's a value like any other, and its block can use up the budget.
 - A plan fits the matches that it learned from, and misses somewhat more of the others. Give it a few hundred, picked at random. To measure it fairly, hold some back and try them with `has_pair`.
 - On one core, a million records with 8 keys and a budget of 5 million took about 25 s and 550 MB to learn, and half a second to stream. Time grows with the records, the budget and the number of combinations of keys: 100,000 records took 26 s with 20 keys. Lower `max_keys_per_rule` if you have many.
+- Pairs within a source take no time: 200,000 identical old records and 2 new ones take under a second to learn from and stream. Sources have a cost of their own, though. With them, learning from that million took 28 to 44 s.
 
 ## What's proved
-src/meaning.stet says what a rule means, for one record at a time, and src/proved.stet has the claims about what a caller sees.
-- A plan gives every pair that its `rules` describe for your table, and no other, through splits and cuts too.
-- Missing keys never form a block. Two records are paired only if they have all of some rule's `keys` and agree on them, and on each key that split their block. If that rule has no split or cut, agreeing is enough.
+src/meaning.stet and src/dealing.stet say what a rule means, for one record at a time, and src/proved.stet has the claims about what a caller sees.
+- A plan gives every pair that its `rules` describe for your table, and no other, through splits, cuts and dealt runs too.
+- No plan pairs two records of the same source. Such pairs aren't among those that rules describe, so they aren't in `pair_count`, and never put a plan over its budget.
+- Giving sources leaves the keys alone, and adding a key leaves the sources alone. If giving them fails, the table is as it was.
+- Missing keys never form a block. Two records are paired only if they have all of some rule's `keys` and agree on them, and on each key that split their block. If that rule has no split or cut, and they aren't of the same source, agreeing is enough.
 - No block is larger than its rule's `max_block_size`.
 - No pair comes twice, either way round, and no record is paired with itself.
 - The iterator gives exactly `pair_count` pairs, and `has_pair` is true just for those, either way round.
@@ -85,17 +132,18 @@ src/meaning.stet says what a rule means, for one record at a time, and src/prove
 
 Where the proofs stop:
 - They're about calls that return. The package's own loops are proved to end, and the learner's `panic` is proved unreachable, but some indexes and sums are checked at run time, and nothing is proved about time or memory.
-- Two records agree on a key just when you gave both the same value, and it isn't none or blank. That's proved for a `value_of` that reads from a list, whatever the list holds, and not for every closure.
+- Two records agree on a key just when you gave both the same value, and it isn't none or blank. The same goes for sharing a source, and sources line up in the order of their first records. What's said of adding keys and giving sources is proved for a closure that reads from a list, whatever the list holds, and not for every closure.
 - Nothing is proved about how good a learned plan is. A learner that chose no rules, and reported every match as missed, would meet the claims.
 
 ## What's only tested
-Generated cases are compared with a slow, plain model. Some have over 100 records, 6 keys and 6 rules, with splits at 4 to 32 and cuts in several rules. They cover these:
+Generated cases are compared with a slow, plain model. Some have over 100 records, 6 keys and 6 rules, with splits at 4 to 32 and cuts in several rules. Some have no sources, and others have up to three, mixed with records that have none. They cover these:
 - The numbers in `summaries`, including `blocks_cut`, and `known_count`.
 - Every learned rule finds a known match that the others don't, and the same inputs give the same plan.
+- A known match within a source has no effect on which rules are learned.
 - With no ceiling, a learned rule cuts blocks only if keeping them all whole would pass the budget.
 
-Other generated cases compare a learned plan with nearby plans, which `from_rules` makes:
+Other generated cases compare a learned plan with nearby plans, which `from_rules` makes, with and without sources:
 - It finds at least as many known matches as any one combination of keys that fits the options and the budget. If it may have another rule, no such combination fits beside it and finds more.
 - No cut can be loosened to keep a block whole, and no split below 8 can be raised to 4 or 8, without passing the ceiling or the budget, or losing a known match.
 
-Examples test a plan's text, which error you get, and a `value_of` that has state. test/large.stet learns and streams plans for 200,000 records.
+Examples test a plan's text, which error you get, and a `value_of` that has state. test/large.stet learns and streams plans for 200,000 records, and times a block that's nearly all one source.
