@@ -1,6 +1,8 @@
 // Groups records into blocks. Learning a plan does this thousands of times, so all of the blocks
 // share one list, and they're split by a counting sort.
-import ./dealing { cut_with, dealt_from, hand, place, sorted_hand_is_exact }
+import ./dealing {
+  cut_with, dealt_from, hand, place, short_blocks_stay_whole, sorted_hand_is_exact,
+}
 import ./keys { Column }
 import ./pairs { Pair }
 import ./partition {
@@ -202,18 +204,34 @@ internal fn Blocks.cut(self, limit: Size, sources: Sources) -> Blocks {
     }
 
     proof one_more_block(@lists, at)
-    block = @block(at)
-    if block.size > limit { runs.cut_count += 1 }
-
-    // Lists usually come one after the other, so runs in record order would seldom mix them.
-    if block.size > limit and sources.are_mixed_in(block) {
-      runs.deal(block, block.size.ceil_div(limit), sources)
-    } else {
-      runs.add_runs(block, limit)
-    }
+    runs.add_cut(@block(at), limit, sources)
   }
 
   runs
+}
+
+fn Blocks.add_cut(edit self, block: [Size], limit: Size, sources: Sources) {
+  require limit > 0
+  proved require rises(block) and every record in block { @around(record) == [record] }
+  claim every record: Size {
+    @around(record)
+      == if block.has(record) {
+        cut_with(block, limit, sources, record)
+      } else {
+        (old self).around(record)
+      }
+  }
+
+  proof short_blocks_stay_whole(block, limit, sources)
+  if block.size <= limit { return @add(block) }
+  @cut_count += 1
+
+  // Lists usually come one after the other, so runs in record order would seldom mix them.
+  if sources.are_mixed_in(block) {
+    @deal(block, block.size.ceil_div(limit), sources)
+  } else {
+    @add_runs(block, limit)
+  }
 }
 
 fn Blocks.add_runs(edit self, block: [Size], limit: Size) {

@@ -4,6 +4,9 @@ import ./sources { Sources }
 
 // The records of a block that stay with `record` when the block is cut.
 internal spec fn cut_with(block: [Size], limit: Int, sources: Sources, record: Size) -> [Size] {
+  opaque
+
+  claim if block == [record] { result == [record] }
   claim every other in result { other == record or block.has(other) }
   claim if block.has(record) { result.has(record) }
 
@@ -33,6 +36,17 @@ internal spec fn place(block: [Size], sources: Sources, record: Size) -> Int {
 // first records.
 internal spec fn is_ahead(sources: Sources, a: Size, b: Size) -> Bool {
   sources.code(a) < sources.code(b) or (sources.code(a) == sources.code(b) and a < b)
+}
+
+internal proof fn short_blocks_stay_whole(block: [Size], limit: Int, sources: Sources) {
+  claim if block.size <= limit {
+    every record in block { cut_with(block, limit, sources, record) == block }
+  }
+
+  if 0 < block.size <= limit {
+    prove run_count(block, limit) == 1
+    prove hand(block, sources, 1, 0) == block
+  }
 }
 
 // Whether `line` has the block's records, each in its place.

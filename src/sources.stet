@@ -1,5 +1,5 @@
 // Which list each record came from. Two records of the same source are never a pair.
-import ./dealing { is_line_of, sorting_lines_up }
+import ./dealing { is_line_of, is_mixed, sorting_lines_up }
 import ./keys { Code, missing }
 import ./partition { rises }
 
@@ -33,6 +33,8 @@ internal fn Sources.shared_name(self, a: Size, b: Size) -> Str? {
 
 // Whether these records neither all have the same source nor all have none.
 internal fn Sources.are_mixed_in(self, block: [Size]) -> Bool {
+  claim result == is_mixed(block, self)
+
   not @is_empty() and block.any(record => @code(record) != @code(block[0]))
 }
 
