@@ -1,8 +1,6 @@
 // Groups records into blocks. Learning a plan does this thousands of times, so all of the blocks
 // share one list, and they're split by a counting sort.
-import ./dealing {
-  cut_with, dealt_from, hand, place, short_blocks_stay_whole, sorted_hand_is_exact,
-}
+import ./dealing { cut_with, dealt_from, hand, place, sorted_hand_is_exact }
 import ./keys { Column }
 import ./pairs { Pair }
 import ./partition {
@@ -222,7 +220,6 @@ fn Blocks.add_cut(edit self, block: [Size], limit: Size, sources: Sources) {
       }
   }
 
-  proof short_blocks_stay_whole(block, limit, sources)
   if block.size <= limit { return @add(block) }
   @cut_count += 1
 

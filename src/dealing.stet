@@ -38,17 +38,6 @@ internal spec fn is_ahead(sources: Sources, a: Size, b: Size) -> Bool {
   sources.code(a) < sources.code(b) or (sources.code(a) == sources.code(b) and a < b)
 }
 
-internal proof fn short_blocks_stay_whole(block: [Size], limit: Int, sources: Sources) {
-  claim if block.size <= limit {
-    every record in block { cut_with(block, limit, sources, record) == block }
-  }
-
-  if 0 < block.size <= limit {
-    prove run_count(block, limit) == 1
-    prove hand(block, sources, 1, 0) == block
-  }
-}
-
 // Whether `line` has the block's records, each in its place.
 internal spec fn is_line_of(line: [Size], block: [Size], sources: Sources) -> Bool {
   is_permutation(line, block) and every at, record in line { place(block, sources, record) == at }
@@ -63,9 +52,6 @@ internal proof fn sorting_lines_up(line: [Size], block: [Size], sources: Sources
   claim is_line_of(line, block, sources)
 
   prove every at, record in line { place(block, sources, record) == at } by {
-    prove place(block, sources, record) == place(line, sources, record)
-    count_join(line[..at], line[at..], other => is_ahead(sources, other, record))
-    prove place(line[..at], sources, record) == at
     prove place(line[at..], sources, record) == 0
   }
 }

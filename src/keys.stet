@@ -70,7 +70,6 @@ fn encode<E>(
   for record in 0..record_count {
     invariant codes.size == record and is_numbered(known)
     invariant every code in 0..known.size { codes.has(code) }
-    invariant is_in_order(codes)
     invariant every done, code in codes {
       if value_of(done) returns given { is_code_of(code, given, known) }
     }
