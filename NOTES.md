@@ -1,7 +1,7 @@
 # Notes
 
 ## Open questions about the spec
-None.
+- Which batch has a pair that several rules make? The ticket says that a batch has the pairs that its rule makes, and none of its cases has such a pair. In several batches it would be compared twice, and could take me over my budget, against rules 1 and 3. So it's only in the batch of the earliest of those rules. The cost is that a later batch, taken alone, lacks the pairs that its rule shares with an earlier one. Is that what you want?
 
 ## Rules that must always hold
 1. I never compare the same two records twice, or a record with itself.
@@ -11,6 +11,8 @@ None.
 5. The plan that I read is the plan that runs: I get every pair that its rules describe, apart from those within a source, and no other.
 6. No block is larger than its rule's `max_block_size`, or than the ceiling that I set.
 7. I never get two records of the same source as a pair, and such pairs never use any of my budget.
+8. Every pair in a batch is one that its rule makes, and no pair of the plan is left out of the batches.
+9. A batch has exactly as many pairs as I was told beforehand.
 
 ## Other rules
 ### Keys, matches and learning
@@ -39,3 +41,9 @@ None.
 - The learner prices rules by the pairs that I'll really get, and the rules above about spending the budget hold with those prices.
 - A known match within one source isn't an error. It counts as known, is always missed, and has no effect on which rules are learned.
 - When any record has a source, the plan's second line is "Records of the same source are never compared.", a missed match within one source ends with ", both from" and the source's name, and a summary says "cut" in place of "cut in record order".
+
+### Batches
+- A batch has the pairs that its rule makes and no earlier rule does, whichever batches I've taken. So the sizes add up to the plan's count, and a batch may be smaller than its rule's summary says.
+- A batch comes in the usual order, with each lower record first, and may be empty. I can take several at once, or stop partway. Asking again starts afresh, and gives the same pairs.
+- Positions count from 0, though the plan's text counts rules from 1. One with no rule, even a negative one, is an error that I can catch, for a batch or its size: "there's no rule at position 2: the plan has 2 rules", or "1 rule". As in the other texts, a count has commas and a position doesn't.
+- A batch is never all in memory. Counting or streaming it takes about as long as streaming the whole plan, at most.
