@@ -16,6 +16,7 @@ pub type KeyTable = keys.KeyTable
 pub type DuplicateKey = keys.DuplicateKey
 pub type Pair = pairs.Pair
 pub type Pairs = pairs.Pairs
+pub type Batch = pairs.Batch
 pub type Rule = rules.Rule
 pub type Split = rules.Split
 pub type BlockSize = rules.BlockSize
@@ -24,3 +25,4 @@ pub type Count = goal.Count
 pub type Plan = plan.Plan
 pub type RuleSummary = plan.RuleSummary
 pub type PlanError = errors.PlanError
+pub type NoSuchRule = errors.NoSuchRule

@@ -1,4 +1,4 @@
-// Why a plan couldn't be made.
+// Why a plan couldn't be made, or couldn't give a batch.
 import ./pairs { Pair }
 
 pub type PlanError =
@@ -22,5 +22,14 @@ pub PlanError is Shown {
       :no_such_key(name) => "there's no key named \"{name}\""
       :over_budget(budget) => "the rules make more pairs than the budget of {budget.with_commas()}"
     }
+  }
+}
+
+// A batch was asked for at a position where the plan has no rule.
+pub data NoSuchRule { position: Int, rule_count: Size }
+
+pub NoSuchRule is Shown {
+  fn text(self) -> Text {
+    "there's no rule at position {@position}: the plan has {@rule_count.with_noun("rule", "rules")}"
   }
 }

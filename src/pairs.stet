@@ -434,3 +434,43 @@ fn Pairs.move_to(edit self, first: Size) {
   @first = first
   @passed = proof_only(first)
 }
+
+// An iterator over the pairs that one rule makes and no earlier rule does, in order of `first` and
+// then of `second`.
+pub type Batch {
+  set: read PairSet,
+  // The position of the rule's grouping.
+  at: Size,
+  // It's the number of records once the batch has ended.
+  first: Size,
+  // The last record that was tried with `first`, or `first` itself.
+  passed: Size,
+}
+
+internal fn PairSet.batch(self, at: Size) -> Batch { Batch { set: self, at, first: 0, passed: 0 } }
+
+pub Batch is Iterator {
+  fn next(edit self) -> Pair? {
+    while @first < @set.record_count {
+      decreases (@set.record_count - @first, @set.record_count - @passed)
+
+      second = @set.groupings[@at].partner_after(@set.sources, @first, @passed)
+      if second == @set.record_count {
+        @first += 1
+        @passed = @first
+      } else {
+        @passed = second
+        if not @set.share_a_block_before(@at, @first, second) {
+          return Pair { first: @first, second }
+        }
+      }
+    }
+
+    none
+  }
+}
+
+// Whether a grouping before this position has both records in one block.
+fn PairSet.share_a_block_before(self, at: Size, a: Size, b: Size) -> Bool {
+  @groupings[..at].any(grouping => grouping.leaders[a] == grouping.leaders[b])
+}

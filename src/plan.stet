@@ -1,13 +1,13 @@
 // Some rules, applied to some records.
 import ./blocks { Blocks }
-import ./errors { PlanError }
+import ./errors { NoSuchRule, PlanError }
 import ./goal { Goal, Options }
 import ./keys { KeyTable }
 import ./matches
 import ./meaning {
   blocks_are_in_the_table, has_keys_of, is_set_of, described_pairs, set_has_the_pairs,
 }
-import ./pairs { Pair, PairSet, Pairs, is_rising, list_is_exact }
+import ./pairs { Batch, Pair, PairSet, Pairs, is_rising, list_is_exact }
 import ./rules { Rule }
 import ./selection
 
@@ -127,6 +127,13 @@ pub fn Plan.pairs(self) -> Pairs {
 
   proof list_is_exact(@set)
   @set.pairs()
+}
+
+// Returns an iterator over the pairs of the rule at this position, counting from 0. A pair that
+// several rules make is only in the earliest one's batch, so that it's never compared twice.
+pub fn Plan.batch(self, position: Int) -> Batch fails NoSuchRule {
+  if not (0 <= position < @rules.size) { fail NoSuchRule { position, rule_count: @rules.size } }
+  @set.batch(position)
 }
 
 // Whether `pairs` gives these two records, in either order.
