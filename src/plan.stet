@@ -136,6 +136,9 @@ pub fn Plan.batch(self, position: Int) -> Batch fails NoSuchRule {
   @set.batch(position)
 }
 
+// Returns exactly how many pairs that batch gives. It counts them on each call.
+pub fn Plan.batch_size(self, position: Int) -> Size fails NoSuchRule { @batch(position).count() }
+
 // Whether `pairs` gives these two records, in either order.
 pub fn Plan.has_pair(self, a: Size, b: Size) -> Bool { @set.has(a, b) }
 

@@ -22,12 +22,15 @@ const by_phone = Rule { keys: ["phone"] }
 fn plan_of(table: KeyTable) -> Plan { Plan.from_rules(table, [], 7, [by_surname, by_phone]) }
 
 fn expect_batch(plan: Plan, position: Int, expected: [(Size, Size)]) {
+  expect plan.batch_size(position) == expected.size
   expect plan.batch(position).map(pair => (pair.first, pair.second)) == expected
 }
 
 fn expect_no_rule(plan: Plan, position: Int, text: Str) {
   expect plan.batch(position) fails NoSuchRule { .. }
   _ = plan.batch(position) catch e { expect "{e}" == text }
+  expect plan.batch_size(position) fails NoSuchRule { .. }
+  _ = plan.batch_size(position) catch e { expect "{e}" == text }
 }
 
 test "each rule has its batch, and the usual stream is in record order" {
