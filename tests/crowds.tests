@@ -189,7 +189,7 @@ test "the budget is well spent in the rarer cases too" {
 }
 
 // Without this, a change to the cases could leave the test above with only easy ones.
-test "crowded tables call for many rules, splits at each size, and cuts in several rules" {
+test "crowded tables call for many rules that overlap, splits at each size, and several cuts" {
   set_time_limit(120s)
   var plans = List<Plan>()
   for seed in 0..24 {
@@ -201,6 +201,8 @@ test "crowded tables call for many rules, splits at each size, and cuts in sever
 
   expect plans.any(plan => plan.rules.size > 5) and plans.any(plan => plan.pair_count > 1000)
   expect plans.any(plan => plan.summaries.count(summary => summary.blocks_cut > 0) >= 3)
+  expect plans.count(plan => plan.summaries.sum(summary => summary.pair_count) > plan.pair_count)
+    >= 10
   for size in [4, 8, 16, 32] {
     expect plans.any(
       plan => plan.rules.any(rule => rule.split is some(split) and split.above == size)

@@ -1,6 +1,6 @@
 // A slow, plain statement of what a plan has to do, and small cases to try it on. It calls none of
 // the package's code, apart from building the table that the package is given.
-import blocking { KeyTable, Pair, Plan, Rule }
+import blocking { KeyTable, NoSuchRule, Pair, Plan, Rule }
 
 // With so few values, generated records often agree.
 pub type Value = x | y | z | absent | blank
@@ -166,10 +166,32 @@ pub fn expect_sound<n>(
   expect plan.missed == missed and plan.known_count == known_count
 
   expect plan.summaries.size == plan.rules.size
+  var made_earlier = Set<Pair>()
   for at, rule in plan.rules {
     own = pairs_of(records, [rule], sources)
     expect plan.summaries[at].pair_count == own.size
     expect plan.summaries[at].known_found == own.count(pair => is_known(known, pair))
     expect plan.summaries[at].blocks_cut == blocks_cut(records, rule)
+    expect plan.batch(at).list() == own.filter(pair => not made_earlier.has(pair))
+    made_earlier.extend(own)
   }
+
+  expect_batches_add_up(plan)
+}
+
+// Takes a pair from each batch in turn, from the last batch to the first. Between them they have to
+// give each of the plan's pairs once, and each has to be as large as was said.
+fn expect_batches_add_up(plan: Plan) {
+  sizes = List.filled_by(plan.rules.size, at => plan.batch_size(at))
+  var batches = List.filled_by(plan.rules.size, at => plan.batch(at)), taken = List<Pair>()
+  for round in 0..=(sizes.max() else 0) {
+    for at in reverse 0..batches.size {
+      next = batches[at].next()
+      expect (next is not none) == (round < sizes[at])
+      if next is some(pair) { taken.push(pair) }
+    }
+  }
+
+  expect taken.sorted_by(pair => (pair.first, pair.second)) == plan.pairs().list()
+  expect plan.batch(plan.rules.size) fails NoSuchRule { .. }
 }
