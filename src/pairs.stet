@@ -445,9 +445,13 @@ pub type Batch {
   first: Size,
   // The last record that was tried with `first`, or `first` itself.
   passed: Size,
+  // For each earlier grouping, the record that its chain from `first` has been followed to.
+  reached: List<Size>,
 }
 
-internal fn PairSet.batch(self, at: Size) -> Batch { Batch { set: self, at, first: 0, passed: 0 } }
+internal fn PairSet.batch(self, at: Size) -> Batch {
+  Batch { set: self, at, first: 0, passed: 0, reached: List<Size>.filled(at, 0) }
+}
 
 pub Batch is Iterator {
   fn next(edit self) -> Pair? {
@@ -456,13 +460,9 @@ pub Batch is Iterator {
 
       second = @set.groupings[@at].partner_after(@set.sources, @first, @passed)
       if second == @set.record_count {
-        @first += 1
-        @passed = @first
-      } else {
-        @passed = second
-        if not @set.share_a_block_before(@at, @first, second) {
-          return Pair { first: @first, second }
-        }
+        @move_to(@first + 1)
+      } else if not @is_paired_earlier(second) {
+        return Pair { first: @first, second }
       }
     }
 
@@ -470,7 +470,26 @@ pub Batch is Iterator {
   }
 }
 
-// Whether a grouping before this position has both records in one block.
-fn PairSet.share_a_block_before(self, at: Size, a: Size, b: Size) -> Bool {
-  @groupings[..at].any(grouping => grouping.leaders[a] == grouping.leaders[b])
+// Moves on to `second`, and returns whether an earlier grouping pairs it with `first`. This follows
+// only links that the whole stream does. Comparing leaders took several times as long as that
+// stream, for a plan of many rules.
+fn Batch.is_paired_earlier(edit self, second: Size) -> Bool {
+  @passed = second
+  for at, edit record in @reached {
+    while record < second {
+      decreases second - record
+
+      record = @set.groupings[at].partner_after(@set.sources, @first, record)
+    }
+
+    if record == second { return true }
+  }
+
+  false
+}
+
+fn Batch.move_to(edit self, first: Size) {
+  @first = first
+  @passed = first
+  for edit record in @reached { record = first }
 }

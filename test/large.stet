@@ -9,6 +9,7 @@ fn main() {
   skips_the_pairs_of_a_huge_source(new_records: [200_000, 200_001], old_match: 0)
   skips_the_pairs_of_a_huge_source(new_records: [0, 100_000], old_match: 200_001)
   deals_a_huge_block()
+  times_the_last_of_many_batches()
 }
 
 fn learns_from_messy_customers() {
@@ -81,6 +82,32 @@ fn deals_a_huge_block() {
   check_stream(plan, known, budget: 1_000_000)
   if plan.pair_count != 400_000 or not plan.missed.is_empty() {
     panic("each run should have four records of each list:\n{plan}")
+  }
+}
+
+// The last rule makes all 5 million pairs, and each has to be checked against 50 earlier rules. Its
+// block is large and spread out, so that looking its records up in each rule would be slow.
+fn times_the_last_of_many_batches() {
+  var table = KeyTable.new(50_000)
+  table.add("phone", record => "{record}")
+  table.add("town", record => if record % 16 == 0 { "York" } else { none })
+  rules = List.filled(50, Rule { keys: ["phone"] }) + [Rule { keys: ["town"] }]
+
+  // The best of a few tries is taken, as the machine may be busy. Each has a plan of its own, or
+  // the compiler may count just once.
+  var stream_time = 1h, batch_time = 1h
+  for spare in 0..5 {
+    plan = Plan.from_rules(table, [], 5_000_000 + spare, rules)
+    start = Clock.monotonic()
+    count = plan.pairs().count()
+    streamed = Clock.monotonic()
+    if plan.batch_size(50) != count { panic("the last batch should have every pair") }
+    batch_time = min(batch_time, Clock.monotonic() - streamed)
+    stream_time = min(stream_time, streamed - start)
+  }
+
+  if batch_time > stream_time * 3 {
+    panic("a batch took {batch_time}, and the plan {stream_time}")
   }
 }
 
