@@ -125,4 +125,20 @@ fn check_stream(plan: Plan, known: [Pair], budget: Size) {
 
   if count != plan.pair_count or count > budget { panic("{count} pairs came from:\n{plan}") }
   if unseen != Set.of(plan.missed) { panic("{unseen.size} matches were missed by:\n{plan}") }
+  check_batches(plan)
+}
+
+// Merges the batches, which have to give each pair of the stream once and nothing else.
+fn check_batches(plan: Plan) {
+  var left = List.filled_by(plan.rules.size, at => plan.batch_size(at))
+  var batches = List.filled_by(plan.rules.size, at => plan.batch(at))
+  var heads = List.filled_by(plan.rules.size, at => batches[at].next())
+  for pair in plan.pairs() {
+    at = heads.find(pair) else panic("{pair} aren't next in any batch of:\n{plan}")
+    heads[at] = batches[at].next()
+    left[at] -= 1
+  }
+
+  if heads.any(head => head is not none) { panic("a batch has extra pairs:\n{plan}") }
+  if left.any(count => count != 0) { panic("the batches' sizes are off by {left}:\n{plan}") }
 }
