@@ -2,13 +2,24 @@
 // code that forms blocks is proved to agree with it.
 import ./dealing { cut_with }
 import ./keys { KeyTable }
-import ./pairs { Pair, PairSet, all_pairs, list_is_a_filter }
+import ./pairs { Pair, PairSet, all_pairs, batch_is_a_filter, list_is_a_filter }
 import ./partition { everyone_with, rises }
 import ./rules { Rule }
 
 // The pairs that some rules describe, in order.
 pub spec fn described_pairs(table: KeyTable, rules: [Rule]) -> [Pair] {
   all_pairs(table.record_count).filter(pair => any rule in rules { joins(table, rule, pair) })
+}
+
+// The pairs that the rule at `position` describes and no earlier one does, in order.
+pub spec fn described_batch(table: KeyTable, rules: [Rule], position: Int) -> [Pair] {
+  all_pairs(table.record_count).filter(pair => joins_first(table, rules, position, pair))
+}
+
+spec fn joins_first(table: KeyTable, rules: [Rule], position: Int, pair: Pair) -> Bool {
+  0 <= position < rules.size
+    and joins(table, rules[position], pair)
+    and every earlier in 0..position { not joins(table, rules[earlier], pair) }
 }
 
 // Whether the pair has its lower record first, the rule puts both in one block, and they aren't of
@@ -88,6 +99,19 @@ internal proof fn set_has_the_pairs(set: PairSet, table: KeyTable, rules: [Rule]
     all_pairs(table.record_count),
     pair => set.joins(pair.first, pair.second),
     pair => any rule in rules { joins(table, rule, pair) },
+  )
+}
+
+internal proof fn set_has_the_batch(set: PairSet, table: KeyTable, rules: [Rule], position: Int) {
+  require is_set_of(set, table, rules)
+  claim set.batch_list(position) == described_batch(table, rules, position)
+
+  batch_is_a_filter(set, position, 0, 1)
+
+  filter_same(
+    all_pairs(table.record_count),
+    pair => set.joins_first_by(position, pair),
+    pair => joins_first(table, rules, position, pair),
   )
 }
 

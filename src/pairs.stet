@@ -435,6 +435,54 @@ fn Pairs.move_to(edit self, first: Size) {
   @passed = proof_only(first)
 }
 
+// Whether the grouping in this position is the earliest that brings the pair together.
+internal spec fn PairSet.joins_first_by(self, at: Int, pair: Pair) -> Bool {
+  @joins_by(at, pair) and every earlier in 0..at { not @joins_by(earlier, pair) }
+}
+
+// Those pairs, in order.
+internal spec fn PairSet.batch_list(self, at: Int) -> [Pair] { @batch_from(at, 0, 1) }
+
+spec fn PairSet.batch_from(self, at: Int, first: Size, second: Int) -> [Pair] {
+  require first < second
+  decreases (@record_count - first, @record_count - second)
+
+  if first >= @record_count { return [] }
+  if second >= @record_count { return @batch_from(at, first + 1, first + 2) }
+  rest = @batch_from(at, first, second + 1)
+  if @joins_first_by(at, Pair { first, second }) { [Pair { first, second }] + rest } else { rest }
+}
+
+internal proof fn batch_is_a_filter(set: PairSet, at: Int, first: Size, second: Int) {
+  require first < second
+  claim set.batch_from(at, first, second)
+    == all_pairs_from(set.record_count, first, second).filter(pair => set.joins_first_by(at, pair))
+  decreases (set.record_count - first, set.record_count - second)
+
+  if first >= set.record_count { return }
+  if second >= set.record_count {
+    batch_is_a_filter(set, at, first + 1, first + 2)
+  } else {
+    batch_is_a_filter(set, at, first, second + 1)
+  }
+}
+
+internal proof fn batch_is_exact(set: PairSet, at: Int) {
+  claim every pair: Pair { set.batch_list(at).has(pair) == set.joins_first_by(at, pair) }
+  claim is_rising(set.batch_list(at))
+
+  batch_is_a_filter(set, at, 0, 1)
+}
+
+proof fn batch_skips_strangers(set: PairSet, at: Int, first: Size, start: Int, end: Int) {
+  require first < start <= end <= set.record_count
+  require every second in start..end { not set.joins_by(at, Pair { first, second }) }
+  claim set.batch_from(at, first, start) == set.batch_from(at, first, end)
+  decreases end - start
+
+  if start < end { batch_skips_strangers(set, at, first, start + 1, end) }
+}
+
 // An iterator over the pairs that one rule makes and no earlier rule does, in order of `first` and
 // then of `second`.
 pub type Batch {
@@ -448,17 +496,59 @@ pub type Batch {
   // For each earlier grouping, the record that its chain from `first` has been followed to.
   reached: List<Size>,
 }
+  claim @reached.size == @at and @at < @set.groupings.size
+  claim @first <= @passed <= @set.record_count
+  claim if @first < @set.record_count {
+    @passed < @set.record_count
+      and @set.groupings[@at].leaders[@passed] == @set.groupings[@at].leaders[@first]
+  }
+
+  claim if @first < @set.record_count {
+    every at, record in @reached {
+      is_on_the_way(@set.groupings[at].leaders, @set.sources, @first, @passed, record)
+    }
+  }
+
+// Whether `record` is in `first`'s block or is the number of records, and no partner of `first` has
+// been passed over between `after` and it.
+spec fn is_on_the_way(
+  leaders: [Size],
+  sources: Sources,
+  first: Int,
+  after: Int,
+  record: Int,
+) -> Bool {
+  0 <= first <= record <= leaders.size
+    and (record == leaders.size or leaders[record] == leaders[first])
+    and every other in max(first, after) + 1..record {
+      leaders[other] != leaders[first] or sources.is_shared(first, other)
+    }
+}
+
+// The pairs that are still to come.
+pub spec fn Batch.remaining(self) -> [Pair] { @set.batch_from(@at, @first, @passed + 1) }
 
 internal fn PairSet.batch(self, at: Size) -> Batch {
+  require at < @groupings.size
+  claim result.remaining() == @batch_list(at)
+
   Batch { set: self, at, first: 0, passed: 0, reached: List<Size>.filled(at, 0) }
 }
 
 pub Batch is Iterator {
   fn next(edit self) -> Pair? {
+    claim if result is some(pair) {
+      (old self).remaining() == [pair] + @remaining()
+    } else {
+      (old self).remaining().is_empty() and @remaining().is_empty()
+    }
+
     while @first < @set.record_count {
+      invariant @remaining() == (old self).remaining()
       decreases (@set.record_count - @first, @set.record_count - @passed)
 
       second = @set.groupings[@at].partner_after(@set.sources, @first, @passed)
+      proof batch_skips_strangers(@set, @at, @first, @passed + 1, second)
       if second == @set.record_count {
         @move_to(@first + 1)
       } else if not @is_paired_earlier(second) {
@@ -474,9 +564,25 @@ pub Batch is Iterator {
 // only links that the whole stream does. Comparing leaders took several times as long as that
 // stream, for a plan of many rules.
 fn Batch.is_paired_earlier(edit self, second: Size) -> Bool {
+  proved require @set.joins_by(@at, Pair { first: @first, second }) and @passed < second
+  claim @first == old @first and @passed == second and @at == old @at and identical(@set, old @set)
+  claim result != @set.joins_first_by(@at, Pair { first: @first, second })
+
   @passed = second
   for at, edit record in @reached {
+    invariant every done in 0..at { not @set.joins_by(done, Pair { first: @first, second }) }
+    invariant every other, its in @reached {
+      is_on_the_way(
+        @set.groupings[other].leaders,
+        @set.sources,
+        @first,
+        if other < at { second } else { second - 1 },
+        its,
+      )
+    }
+
     while record < second {
+      invariant is_on_the_way(@set.groupings[at].leaders, @set.sources, @first, second - 1, record)
       decreases second - record
 
       record = @set.groupings[at].partner_after(@set.sources, @first, record)
@@ -489,6 +595,9 @@ fn Batch.is_paired_earlier(edit self, second: Size) -> Bool {
 }
 
 fn Batch.move_to(edit self, first: Size) {
+  require first <= @set.record_count
+  claim @first == first and @passed == first and @at == old @at and identical(@set, old @set)
+
   @first = first
   @passed = first
   for edit record in @reached { record = first }

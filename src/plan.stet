@@ -5,9 +5,10 @@ import ./goal { Goal, Options }
 import ./keys { KeyTable }
 import ./matches
 import ./meaning {
-  blocks_are_in_the_table, has_keys_of, is_set_of, described_pairs, set_has_the_pairs,
+  blocks_are_in_the_table, has_keys_of, is_set_of, described_batch, described_pairs,
+  set_has_the_batch, set_has_the_pairs,
 }
-import ./pairs { Batch, Pair, PairSet, Pairs, is_rising, list_is_exact }
+import ./pairs { Batch, Pair, PairSet, Pairs, batch_is_exact, is_rising, list_is_exact }
 import ./rules { Rule }
 import ./selection
 
@@ -27,6 +28,7 @@ pub type Plan {
 }
   claim @pair_count == @set.list().size and @pair_count <= @budget
   claim is_rising(@missed)
+  claim @set.size() == @rules.size
 
 // Whether `missed` has just those of the known matches that `pairs` doesn't give.
 pub spec fn Plan.reports_misses_of(self, known: [Pair]) -> Bool {
@@ -35,9 +37,25 @@ pub spec fn Plan.reports_misses_of(self, known: [Pair]) -> Bool {
   }
 }
 
-// Whether `pairs` gives just the pairs that `rules` describe for this table.
+// Whether `pairs` gives just the pairs that `rules` describe for this table, and the plan knows
+// which rules make each.
 pub spec fn Plan.follows_its_rules(self, table: KeyTable) -> Bool {
-  @set.list() == described_pairs(table, @rules)
+  @set.list() == described_pairs(table, @rules) and is_set_of(@set, table, @rules)
+}
+
+// The pairs that `batch` gives for this position.
+pub spec fn Plan.batch_list(self, position: Int) -> [Pair] { @set.batch_list(position) }
+
+internal proof fn batch_is_as_described(plan: Plan, table: KeyTable, position: Int) {
+  require plan.follows_its_rules(table)
+  claim plan.batch_list(position) == described_batch(table, plan.rules, position)
+
+  set_has_the_batch(plan.set, table, plan.rules, position)
+}
+
+// Whether one of the first `count` rules makes the pair.
+internal spec fn Plan.makes_within(self, count: Int, pair: Pair) -> Bool {
+  any at in 0..count { @set.joins_by(at, pair) }
 }
 
 // What a rule does by itself. Rules overlap, so these can add up to more than the plan's totals.
@@ -132,12 +150,30 @@ pub fn Plan.pairs(self) -> Pairs {
 // Returns an iterator over the pairs of the rule at this position, counting from 0. A pair that
 // several rules make is only in the earliest one's batch, so that it's never compared twice.
 pub fn Plan.batch(self, position: Int) -> Batch fails NoSuchRule {
+  claim fails == (position < 0 or position >= @rules.size)
+  claim if succeeds {
+    result.remaining() == @batch_list(position) and is_rising(result.remaining())
+  }
+
+  claim if succeeds {
+    every pair: Pair {
+      result.remaining().has(pair)
+        == (@makes_within(position + 1, pair) and not @makes_within(position, pair))
+    }
+  }
+
+  proof batch_is_exact(@set, position)
   if not (0 <= position < @rules.size) { fail NoSuchRule { position, rule_count: @rules.size } }
   @set.batch(position)
 }
 
 // Returns exactly how many pairs that batch gives. It counts them on each call.
-pub fn Plan.batch_size(self, position: Int) -> Size fails NoSuchRule { @batch(position).count() }
+pub fn Plan.batch_size(self, position: Int) -> Size fails NoSuchRule {
+  claim fails == (position < 0 or position >= @rules.size)
+  claim if succeeds { result == @batch_list(position).size }
+
+  @batch(position).count()
+}
 
 // Whether `pairs` gives these two records, in either order.
 pub fn Plan.has_pair(self, a: Size, b: Size) -> Bool { @set.has(a, b) }

@@ -3,10 +3,12 @@
 import ./dealing { cut_runs_are_short }
 import ./keys { KeyTable, missing }
 import ./goal { Options }
-import ./meaning { block_of, blocks_agree_on_keys, described_pairs, split_by, splits_only_narrow }
-import ./pairs { Pair }
+import ./meaning {
+  block_of, blocks_agree_on_keys, described_batch, described_pairs, split_by, splits_only_narrow,
+}
+import ./pairs { Pair, is_rising }
 import ./partition { everyone_with }
-import ./plan { Plan }
+import ./plan { Plan, batch_is_as_described }
 import ./rules { Rule }
 
 // Two records agree on a key just when the caller gave both the same value, and it isn't missing.
@@ -190,6 +192,68 @@ pub fn a_source_is_never_paired_with_itself(
   }
 
   plan.pairs().list()
+}
+
+// A batch has just the pairs that its rule describes and no earlier rule does, whether the rules
+// were learned or given.
+pub fn batches_follow_their_rules(
+  table: KeyTable,
+  known: [Pair],
+  budget: Size,
+  options: Options,
+  rules: List<Rule>?,
+  position: Int,
+) -> (List<Rule>, List<Pair>) {
+  claim if succeeds { result.1 == described_batch(table, result.0, position) }
+  claim if succeeds {
+    every pair in result.1 { meaning.joins(table, result.0[position], pair) }
+  }
+
+  plan = if rules is some(given) {
+    Plan.from_rules(table, known, budget, given)
+  } else {
+    Plan.learn(table, known, budget, options)
+  }
+
+  proof batch_is_as_described(plan, table, position)
+  (plan.rules, plan.batch(position).list())
+}
+
+// Every rule has a batch, which is in order and has as many pairs as the caller was told.
+pub fn a_batch_is_as_foretold(plan: Plan, position: Int) -> (Size, List<Pair>) {
+  claim succeeds == (0 <= position < plan.rules.size)
+  claim if succeeds { result.0 == result.1.size and is_rising(result.1) }
+
+  (plan.batch_size(position), plan.batch(position).list())
+}
+
+// A caller who works through every batch compares each of the plan's pairs, none of them twice and
+// nothing else, and so keeps to the budget.
+pub fn batches_give_each_pair_once(plan: Plan) -> List<Pair> {
+  claim succeeds and every pair: Pair {
+    result.has(pair) == (pair.first < pair.second and plan.has_pair(pair.first, pair.second))
+  }
+
+  claim succeeds and every later in 0..result.size {
+    every earlier in 0..later { result[earlier] != result[later] }
+  }
+
+  claim succeeds and result.size == plan.pair_count and result.size <= plan.budget
+
+  var compared = List<Pair>()
+  for position in 0..plan.rules.size {
+    invariant every pair: Pair { compared.has(pair) == plan.makes_within(position, pair) }
+    invariant every later in 0..compared.size {
+      every earlier in 0..later { compared[earlier] != compared[later] }
+    }
+
+    compared.append(plan.batch(position).list())
+  }
+
+  spec stream = plan.pairs().remaining()
+  proof pigeonhole(compared, pair => pair, stream)
+  proof pigeonhole(stream, pair => pair, compared)
+  compared
 }
 
 // No learned rule makes a block that's larger than the caller's ceiling.
