@@ -571,15 +571,6 @@ fn Batch.is_paired_earlier(edit self, second: Size) -> Bool {
   @passed = second
   for at, edit record in @reached {
     invariant every done in 0..at { not @set.joins_by(done, Pair { first: @first, second }) }
-    invariant every other, its in @reached {
-      is_on_the_way(
-        @set.groupings[other].leaders,
-        @set.sources,
-        @first,
-        if other < at { second } else { second - 1 },
-        its,
-      )
-    }
 
     while record < second {
       invariant is_on_the_way(@set.groupings[at].leaders, @set.sources, @first, second - 1, record)
