@@ -87,6 +87,44 @@ table.set_sources(at => if at < old_count { "old" } else { none })
 ```
 If the new records have no duplicates among themselves, give them a source too.
 
+## Working through a plan in batches
+`plan.pairs()` goes in record order. If you may not have time for all of them, take one rule's batch at a time, and stop when you like. Name a rule by its position in `plan.rules`, counting from 0, so the text's "Rule 1" is at position 0.
+
+```stet
+import local/blocking { KeyTable, Plan, Rule }
+
+fn main() {
+  surnames: List<Text> = ["Lee", "Kim", "Kim", "Lee", "Lee", "Fox"]
+  phones: List<Text> = ["1", "2", "2", "3", "4", "1"]
+  var table = KeyTable.new(surnames.size)
+  table.add("surname", at => surnames[at])
+  table.add("phone", at => phones[at])
+  rules: List<Rule> = [Rule { keys: ["phone"] }, Rule { keys: ["surname"] }]
+  plan = Plan.from_rules(table, [], 5, rules)
+
+  var reviews_left = 4
+  for position, rule in plan.rules {
+    Console.print("{rule}: {plan.batch_size(position)} pairs")
+    for pair in plan.batch(position) {
+      if reviews_left == 0 { return }
+      reviews_left -= 1
+      Console.print("  {pair}")
+    }
+  }
+}
+```
+```text
+same phone: 2 pairs
+  0 and 5
+  1 and 2
+same surname: 3 pairs
+  0 and 3
+  0 and 4
+```
+A pair that several rules make is only in the earliest one's batch, so you never compare it twice, and the sizes add up to `plan.pair_count`. Here 1 and 2 share a surname too, but they're only in the first batch. A later batch may therefore be smaller than its rule's summary says, or empty.
+
+You can take batches in any order, or several at once, and asking for one again starts it afresh. The order that you take them in doesn't change what's in them. For a later rule to have all of its pairs, put it first in a plan from `from_rules`.
+
 ## Calls
 | Call | What it does |
 |-|-|
@@ -96,6 +134,8 @@ If the new records have no duplicates among themselves, give them a source too.
 | `Plan.learn(table, known, budget, options)` | Chooses rules that find as many known matches as it can within the budget, and then as few pairs as it can. |
 | `Plan.from_rules(table, known, budget, rules)` | Uses rules that you wrote, or learned from other records. It fails if they make more pairs than the budget. |
 | `plan.pairs()` | Iterates over the pairs in order, each with `first < second`. They're never all in memory. |
+| `plan.batch(position)` | Iterates in the same way over the pairs that this rule makes and no earlier rule does. It fails with `NoSuchRule` if the plan has no rule there. |
+| `plan.batch_size(position)` | Counts that batch's pairs, which takes as long as streaming it. It fails in the same way. |
 | `plan.has_pair(a, b)` | Says whether two records are among the pairs. |
 | `plan.missed`, `plan.pair_count` | The known matches that are left out, and the exact number of pairs. |
 | `plan.rules`, `plan.summaries`, `"{plan}"` | The rules, what each does by itself, and all of it as text. |
@@ -115,6 +155,7 @@ A pair is produced if any rule puts both records in one block, and they aren't o
 - A plan fits the matches that it learned from, and misses somewhat more of the others. Give it a few hundred, picked at random. To measure it fairly, hold some back and try them with `has_pair`.
 - On one core, a million records with 8 keys and a budget of 5 million took about 25 s and 550 MB to learn, and half a second to stream. Time grows with the records, the budget and the number of combinations of keys: 100,000 records took 26 s with 20 keys. Lower `max_keys_per_rule` if you have many.
 - Pairs within a source take no time: 200,000 identical old records and 2 new ones take under a second to learn from and stream. Sources have a cost of their own, though. With them, learning from that million took 28 to 44 s.
+- A batch takes about as long as the whole stream at most, and usually much less. Those of a learned plan for a million records took 0.01 to 0.1 s each. The slowest that was tried, where the last of 51 rules made every pair, took about one and a half times as long as its stream.
 
 ## What's proved
 src/meaning.stet and src/dealing.stet say what a rule means, for one record at a time, and src/proved.stet has the claims about what a caller sees.
@@ -125,6 +166,8 @@ src/meaning.stet and src/dealing.stet say what a rule means, for one record at a
 - No block is larger than its rule's `max_block_size`.
 - No pair comes twice, either way round, and no record is paired with itself.
 - The iterator gives exactly `pair_count` pairs, and `has_pair` is true just for those, either way round.
+- A batch has just the pairs that its rule describes and no earlier rule does, in order, and `batch_size` is exactly their number. Either call fails just when the plan has no rule at that position.
+- Between them, the batches give each of the plan's pairs once and nothing else, so they keep to the budget too.
 - Each known match is either among the pairs or in `missed`, never both, and `missed` has nothing else.
 - No plan gives more pairs than its budget. `from_rules` checks that on every call, by counting them. The rules that `learn` chooses are proved to pass that count.
 - `from_rules` keeps the rules that you gave it. It fails just when a known match doesn't name two different records of the table, a rule names a key that the table lacks, or the rules describe more pairs than the budget.
@@ -146,4 +189,4 @@ Other generated cases compare a learned plan with nearby plans, which `from_rule
 - It finds at least as many known matches as any one combination of keys that fits the options and the budget. If it may have another rule, no such combination fits beside it and finds more.
 - No cut can be loosened to keep a block whole, and no split below 8 can be raised to 4 or 8, without passing the ceiling or the budget, or losing a known match.
 
-Examples test a plan's text, which error you get, and a `value_of` that has state. test/large.stet learns and streams plans for 200,000 records, and times a block that's nearly all one source.
+Examples test a plan's text, which error you get and its text, and a `value_of` that has state. Examples and generated cases both take several batches at once. test/large.stet learns and streams plans for 200,000 records, whole and in batches. It times a block that's nearly all one source, and the last batch of a plan with many rules.
