@@ -158,25 +158,39 @@ A pair is produced if any rule puts both records in one block, and they aren't o
 - A batch takes about as long as the whole stream at most, and usually much less. Those of a learned plan for a million records took 0.01 to 0.1 s each. The slowest that was tried, where the last of 51 rules made every pair, took about one and a half times as long as its stream.
 
 ## What's proved
-src/meaning.stet and src/dealing.stet say what a rule means, for one record at a time, and src/proved.stet has the claims about what a caller sees.
-- A plan gives every pair that its `rules` describe for your table, and no other, through splits, cuts and dealt runs too.
-- No plan pairs two records of the same source. Such pairs aren't among those that rules describe, so they aren't in `pair_count`, and never put a plan over its budget.
-- Giving sources leaves the keys alone, and adding a key leaves the sources alone. If giving them fails, the table is as it was.
+These hold for learned plans and for those made from your rules. "Rules" above says which pairs a rule describes.
+
+Keys and sources:
+- Two records agree on a key just when you gave both the same value, and it isn't none or blank. The same goes for sharing a source.
+- Giving sources leaves the keys alone, and adding a key leaves the sources and the other keys alone. If either fails, the table is as it was.
+
+Pairs:
+- A plan gives every pair that its `rules` describe for your table, and no other, even where blocks are split or cut.
+- No pair comes twice, either way round, and no record is paired with itself.
+- Two records of the same source are never paired, and such pairs use none of your budget.
 - Missing keys never form a block. Two records are paired only if they have all of some rule's `keys` and agree on them, and on each key that split their block. If that rule has no split or cut, and they aren't of the same source, agreeing is enough.
 - No block is larger than its rule's `max_block_size`.
-- No pair comes twice, either way round, and no record is paired with itself.
-- The iterator gives exactly `pair_count` pairs, and `has_pair` is true just for those, either way round.
+- You get exactly `pair_count` pairs, and that's never more than your budget. `from_rules` checks the budget on every call, by counting the pairs. The rules that `learn` chooses are proved to pass that check.
+- `has_pair` is true just for the plan's pairs, either way round.
+- Each known match is either among the pairs or in `missed`, never both, and `missed` has nothing else.
+
+Batches:
 - A batch has just the pairs that its rule describes and no earlier rule does, in order, and `batch_size` is exactly their number. Either call fails just when the plan has no rule at that position.
 - Between them, the batches give each of the plan's pairs once and nothing else, so they keep to the budget too.
-- Each known match is either among the pairs or in `missed`, never both, and `missed` has nothing else.
-- No plan gives more pairs than its budget. `from_rules` checks that on every call, by counting them. The rules that `learn` chooses are proved to pass that count.
+
+Making a plan:
 - `from_rules` keeps the rules that you gave it. It fails just when a known match doesn't name two different records of the table, a rule names a key that the table lacks, or the rules describe more pairs than the budget.
-- `learn` keeps to `max_rules`, `max_keys_per_rule` and `max_block_size`. It fails just when there are no known matches, or one of them doesn't name two different records of the table.
+- `learn` keeps to `max_rules`, `max_keys_per_rule` and `max_block_size`. The keys that split oversized blocks don't count toward `max_keys_per_rule`.
+- `learn` fails just when there are no known matches, or one of them doesn't name two different records of the table.
 
 Where the proofs stop:
-- They're about calls that return. The package's own loops are proved to end, and the learner's `panic` is proved unreachable, but some indexes and sums are checked at run time, and nothing is proved about time or memory.
-- Two records agree on a key just when you gave both the same value, and it isn't none or blank. The same goes for sharing a source, and sources line up in the order of their first records. What's said of adding keys and giving sources is proved for a closure that reads from a list, whatever the list holds, and not for every closure.
 - Nothing is proved about how good a learned plan is. A learner that chose no rules, and reported every match as missed, would meet the claims.
+- A plan's text and the numbers in its `summaries` are only tested.
+- Nothing is proved about time or memory, though the package's own loops are proved to end.
+- A panic isn't ruled out, since some indexes and sums are checked at run time. The proofs are about the calls that don't panic.
+- The rules on keys and sources are proved where the function that you give `add` or `set_sources` reads from a list, whatever the list holds. They aren't proved for every function.
+
+The claims are in src/proved.stet and on the calls themselves. src/meaning.stet and src/dealing.stet define the pairs that a rule describes.
 
 ## What's only tested
 Generated cases are compared with a slow, plain model. Some have over 100 records, 6 keys and 6 rules, with splits at 4 to 32 and cuts in several rules. Some have no sources, and others have up to three, mixed with records that have none. They cover these:
@@ -186,7 +200,7 @@ Generated cases are compared with a slow, plain model. Some have over 100 record
 - With no ceiling, a learned rule cuts blocks only if keeping them all whole would pass the budget.
 
 Other generated cases compare a learned plan with nearby plans, which `from_rules` makes, with and without sources:
-- It finds at least as many known matches as any one combination of keys that fits the options and the budget. If it may have another rule, no such combination fits beside it and finds more.
+- It finds at least as many known matches as any one combination of keys that fits the options and the budget. If it may have another rule, no such combination fits beside it and finds more. Combinations with a block larger than your `max_block_size` aren't tried, and a plan can miss a match that one of those would find.
 - No cut can be loosened to keep a block whole, and no split below 8 can be raised to 4 or 8, without passing the ceiling or the budget, or losing a known match.
 
 Examples test a plan's text, which error you get and its text, and a `value_of` that has state. Examples and generated cases both take several batches at once. test/large.stet learns and streams plans for 200,000 records, whole and in batches. It times a block that's nearly all one source, and the last batch of a plan with many rules.
