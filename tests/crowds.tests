@@ -89,9 +89,14 @@ fn new_value(edit rng: random.Rng, percent_missing: Int) -> Value {
 }
 
 fn Case.request(self) -> Request {
+  var keys = Map<Text, List<Text>>()
+  for key, name in model.key_names {
+    keys[name] = @records.map(record => model.text_of(record[key]) else "")
+  }
+
   Request {
     table: model.table_of(@records, @sources),
-    key_names: model.key_names,
+    keys,
     known: @known,
     budget: @budget,
     options: @options,

@@ -19,7 +19,7 @@ pub fn table_of<n>(records: [[Value; n]], sources: [Value] = []) -> KeyTable {
   table
 }
 
-fn text_of(value: Value) -> Text? {
+pub fn text_of(value: Value) -> Text? {
   match value {
     :absent => none
     :blank => ""

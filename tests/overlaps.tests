@@ -1,6 +1,6 @@
 // Learns plans from keys that nearly always agree with each other, so that a second rule adds few
 // pairs to the first one's many, and with budgets that have little to spare.
-import blocking { KeyTable, Options, Pair, Plan, Rule }
+import blocking { Options, Pair, Plan, Rule }
 import random
 import ./spending { Request }
 
@@ -18,18 +18,18 @@ fn request_of(seed: u64) -> Request {
     }
   }
 
-  var table = KeyTable.new(records.size)
+  var keys = Map<Text, List<Text>>()
   for key, name in key_names {
-    table.add(name, record => {
-      (group, only_key) = records[record]
-      if only_key is none or only_key == key { "{group}" } else { none }
+    keys[name] = records.map(((group, only_key)) => {
+      if only_key is none or only_key == key { "{group}" } else { "" }
     })
   }
 
+  table = spending.table_of(keys)
   some_rules = key_names[..1 + rng.below(key_names.size)].map(name => Rule { keys: [name] })
   needed = Plan.from_rules(table, [], Size.largest(), some_rules).pair_count
   options = Options { max_rules: 1 + rng.below(5) }
-  Request { table, key_names, known, budget: needed + rng.below(4), options }
+  Request { table, keys, known, budget: needed + rng.below(4), options }
 }
 
 test "a tight budget is spent on known matches, however much the rules overlap" (seed: u64) {

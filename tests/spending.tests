@@ -2,13 +2,20 @@
 // `Plan.from_rules`, whose counts and misses are proved, and which doesn't use the learner.
 import blocking { KeyTable, Options, Pair, Plan, Rule, Split }
 
-// What a plan was learned from. `key_names` are the table's keys.
+// What a plan was learned from.
 pub data Request {
   table: KeyTable,
-  key_names: List<Text>,
+  // Each of the table's keys, with its value for each record. An empty one is missing.
+  keys: Map<Text, List<Text>>,
   known: List<Pair>,
   budget: Size,
   options: Options,
+}
+
+pub fn table_of(keys: Map<Text, List<Text>>) -> KeyTable {
+  var table = KeyTable.new(keys.values()[0].size)
+  for name, values in keys { table.add(name, record => values[record]) }
+  table
 }
 
 pub fn Request.learn(self) -> Plan { Plan.learn(@table, @known, @budget, @options) }
@@ -21,12 +28,44 @@ fn Request.plan_of(self, rules: [Rule]) -> Plan? {
 // The rules that only combine keys, as far as the options allow.
 fn Request.plain_rules(self) -> List<Rule> {
   var combinations: List<List<Text>> = [[]]
-  for name in @key_names {
+  for name, _ in @keys {
     short = combinations.filter(keys => keys.size < @options.max_keys_per_rule)
     combinations.append(short.map(keys => keys + [name]))
   }
 
-  combinations[1..].map(keys => Rule { keys }).filter(rule => @is_under_ceiling(rule))
+  combinations[1..].map(keys => Rule { keys })
+}
+
+// The rules that README.md calls simple.
+fn Request.simple_rules(self) -> List<Rule> {
+  ceiling = @options.max_block_size
+  var rules = @plain_rules().map(rule => Rule { ..rule, max_block_size: ceiling })
+  for limit in [2, 4, 8] {
+    if limit > (ceiling else limit) { continue }
+
+    for name, _ in @keys {
+      rules.push(Rule { keys: [name], max_block_size: limit })
+      for other, _ in @keys {
+        if other == name or @only_skips_blocks(name, limit, other) { continue }
+
+        split = Split { above: limit, keys: [other] }
+        rules.push(Rule { keys: [name], split, max_block_size: ceiling })
+      }
+    }
+  }
+
+  rules
+}
+
+// Whether every record in one key's blocks of more than `limit` lacks the other key.
+fn Request.only_skips_blocks(self, name: Text, limit: Int, other: Text) -> Bool {
+  values = @keys[name]
+  for record, value in values {
+    if value == "" or @keys[other][record] == "" { continue }
+    if values.count(each => each == value) > limit { return false }
+  }
+
+  true
 }
 
 fn Request.is_under_ceiling(self, rule: Rule) -> Bool {
@@ -34,15 +73,22 @@ fn Request.is_under_ceiling(self, rule: Rule) -> Bool {
   Plan.from_rules(@table, [], Size.largest(), [cut]).summaries[0].blocks_cut == 0
 }
 
-// No combination of keys finds more than the plan does, either in its place or, if the plan may
-// have another rule, beside it.
+// No combination of keys that's under the ceiling finds more in the plan's place. If the plan may
+// have another rule, no simple rule finds more beside it.
 pub fn Request.expect_no_match_within_reach(self, plan: Plan) {
   for rule in @plain_rules() {
-    if @plan_of([rule]) is some(alone) { expect alone.missed.size >= plan.missed.size }
-    if plan.rules.size < @options.max_rules and @plan_of(plan.rules + [rule]) is some(longer) {
-      expect longer.missed == plan.missed
+    if @is_under_ceiling(rule) and @plan_of([rule]) is some(alone) {
+      expect alone.missed.size >= plan.missed.size
     }
   }
+
+  if plan.rules.size == @options.max_rules or plan.missed.is_empty() { return }
+
+  helpful = @simple_rules().filter(rule => {
+    @plan_of(plan.rules + [rule]) is some(longer) and longer.missed != plan.missed
+  })
+
+  expect helpful.map(rule => "{rule}").is_empty()
 }
 
 // The rule at `at` cuts a block of this size only if its limit can't be raised to keep it whole.
