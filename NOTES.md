@@ -1,7 +1,7 @@
 # Notes
 
 ## Open questions about the spec
-- Which batch has a pair that several rules make? The ticket says that a batch has the pairs that its rule makes, and none of its cases has such a pair. In several batches it would be compared twice, and could take me over my budget, against rules 1 and 3. So it's only in the batch of the earliest of those rules. The cost is that a later batch, taken alone, lacks the pairs that its rule shares with an earlier one. Is that what you want?
+- Is it a simple rule to split blocks by a key that all of their records lack? The ticket's list has no exception, but its case 1 says that a budget of 6 misses (8,9), and "same surname, splitting blocks of more than 2 by phone" would find it in 3 pairs, since no Lee has a phone and so they all drop out. That would also skip a block that no key subdivides, and the ticket keeps the rules about keeping blocks whole. So such a split isn't a simple rule. It is one as soon as any record in the oversized blocks has the key, as in case 6. Is that what you want?
 
 ## Rules that must always hold
 1. I never compare the same two records twice, or a record with itself.
@@ -13,15 +13,16 @@
 7. I never get two records of the same source as a pair, and such pairs never use any of my budget.
 8. Every pair in a batch is one that its rule makes, and no pair of the plan is left out of the batches.
 9. A batch has exactly as many pairs as I was told beforehand.
+10. A plan with room for another rule misses no known match that one more simple rule would find within my budget and options. README.md lists the simple rules.
 
 ## Other rules
 ### Keys, matches and learning
 - A known match counts once, whichever way round and however often it's given. `missed` is in order, with each lower record first.
 - Known matches aren't chained: A with B and B with C doesn't make A with C a known match.
 - Two keys can't have the same name. A key that fails to be added leaves the table as it was.
-- If no rule that finds a known match fits the budget, the plan has no rules and misses every known match. That isn't a failure.
+- If the learner has no rule that finds a known match and fits the budget, the plan has no rules and misses every known match. That isn't a failure.
 - Every learned rule finds a known match that the plan's other rules don't.
-- Spare budget goes first to known matches: a plan with fewer than `max_rules` rules misses none that one more combination of keys would find within the budget and the options. What's left keeps blocks whole, for the earlier rules first.
+- Spare budget goes first to known matches, as rule 10 says. What's left keeps blocks whole, for the earlier rules first.
 - A block of up to 8 records is subdivided only if raising its rule's limits would pass the ceiling or the budget, or lose a known match. A split's limit is raised to 4 or 8, or to the ceiling if that's lower.
 - `max_keys_per_rule` doesn't count the keys that split oversized blocks.
 - The same table, matches, budget and options always give the same plan.

@@ -148,9 +148,18 @@ A pair is produced if any rule puts both records in one block, and they aren't o
 2. `split` subdivides the oversized blocks by further keys, as in "same surname, splitting blocks of more than 16 by birth year, then postal code". Rare surnames then need no other agreement. A record that lacks the key that splits its block drops out of it.
 3. A block that still has more than `max_block_size` records is cut into even runs. They're in record order if its records all have the same source, or all have none. Otherwise they're dealt like cards, so that the runs mix the sources: first the records with no source, then each source's, with the sources in the order of their first record in the table. The learner cuts only to fit the budget or your `max_block_size`, and the plan says how many blocks it cut.
 
+## What a learned plan promises
+A plan with fewer than `max_rules` rules misses no known match that one more simple rule would find within your budget and options, with or without sources. These are the simple rules:
+- Any combination of up to `max_keys_per_rule` keys.
+- One key, cutting its blocks of more than 2, 4 or 8.
+- One key, splitting its blocks of more than 2, 4 or 8 by one other key. Some record in those blocks must have the other key, or the split would only skip them.
+
+If you set `max_block_size`, a limit above it doesn't count, and each simple rule cuts whatever is still larger than it. To check the promise, give `from_rules` the plan's rules and one of these. It either fails as over the budget, or misses the same matches.
+
+The learner may choose other rules too. Beyond the promise its search is greedy, so a plan may not be the best possible, and a larger budget can still find fewer known matches.
+
 ## What to expect
-- The search is greedy, so a plan may not be the best possible.
-- It may spend the whole budget to find one more known match, or to keep identical records together, so give it the budget that you mean. It doesn't add rules just because there's budget left.
+- The learner may spend the whole budget to find one more known match, or to keep identical records together, so give it the budget that you mean. It doesn't add rules just because there's budget left.
 - Give a placeholder such as "n/a" as none. Otherwise it's a value like any other, and its block can use up the budget.
 - A plan fits the matches that it learned from, and misses somewhat more of the others. Give it a few hundred, picked at random. To measure it fairly, hold some back and try them with `has_pair`.
 - On one core, a million records with 8 keys and a budget of 5 million took about 25 s and 550 MB to learn, and half a second to stream. Time grows with the records, the budget and the number of combinations of keys: 100,000 records took 26 s with 20 keys. Lower `max_keys_per_rule` if you have many.
@@ -184,7 +193,7 @@ Making a plan:
 - `learn` fails just when there are no known matches, or one of them doesn't name two different records of the table.
 
 Where the proofs stop:
-- Nothing is proved about how good a learned plan is. A learner that chose no rules, and reported every match as missed, would meet the claims.
+- Nothing is proved about how good a learned plan is, so the promise about simple rules is only tested. A learner that chose no rules, and reported every match as missed, would meet the claims.
 - A plan's text and the numbers in its `summaries` are only tested.
 - Nothing is proved about time or memory, though the package's own loops are proved to end.
 - A panic isn't ruled out, since some indexes and sums are checked at run time. The proofs are about the calls that don't panic.
@@ -200,7 +209,8 @@ Generated cases are compared with a slow, plain model. Some have over 100 record
 - With no ceiling, a learned rule cuts blocks only if keeping them all whole would pass the budget.
 
 Other generated cases compare a learned plan with nearby plans, which `from_rules` makes, with and without sources:
-- It finds at least as many known matches as any one combination of keys that fits the options and the budget. If it may have another rule, no such combination fits beside it and finds more. Combinations with a block larger than your `max_block_size` aren't tried, and a plan can miss a match that one of those would find.
+- If it may have another rule, no simple rule fits beside it and finds more.
+- It finds at least as many known matches as any one combination of keys that fits the options and the budget, and has no block larger than your `max_block_size`.
 - No cut can be loosened to keep a block whole, and no split below 8 can be raised to 4 or 8, without passing the ceiling or the budget, or losing a known match.
 
 Examples test a plan's text, which error you get and its text, and a `value_of` that has state. Examples and generated cases both take several batches at once. test/large.stet learns and streams plans for 200,000 records, whole and in batches. It times a block that's nearly all one source, and the last batch of a plan with many rules.

@@ -14,6 +14,7 @@ import ./matches
 import ./meaning { block_of, blocks_are_in_the_table, has_keys_of, is_set_of, described_pairs }
 import ./pairs { PairSet }
 import ./rules { BlockSize, Rule, Split }
+import ./simple { Room }
 import ./sources { Sources }
 
 // Returns rules that make at most the budget's number of pairs between them.
@@ -23,7 +24,7 @@ internal fn choose_rules(goal: Goal) -> List<Rule> {
   claim result.size <= goal.options.max_rules
 
   choices = candidates.list(goal)
-  dearest = choices.map(candidate => candidate.pair_count).max() else return []
+  dearest = choices.map(candidate => candidate.pair_count).max() else 0
 
   // With a fee this high, matches alone decide, so the plan is no worse than the best single rule.
   var best = choose_greedily(goal, choices, F64(dearest) * F64(goal.known.size + 1))
@@ -35,6 +36,7 @@ internal fn choose_rules(goal: Goal) -> List<Rule> {
   }
 
   best.spend_the_rest(choices, goal)
+  best.add_simple_rules(choices, goal)
   best.chosen.map(candidate => candidate.rule)
 }
 
@@ -171,6 +173,22 @@ fn Selection.spend_the_rest(edit self, choices: [Candidate], goal: Goal) {
     }
 
     @drop_redundant(goal)
+  }
+}
+
+// Spends on simple rules too, until the plan is full or no other would find a known match and fit.
+fn Selection.add_simple_rules(edit self, choices: [Candidate], goal: Goal) {
+  proved require are_allowed(choices, goal) and @is_sound(goal)
+  claim @is_sound(goal)
+
+  // Each round finds at least one more match. It may also free some pairs, so that others fit.
+  for _ in 0..goal.known.size {
+    if @chosen.size == goal.options.max_rules { return }
+
+    room = Room { goal, set: @set, spare: goal.budget - @pair_count }
+    useful = room.useful_rules(found_by(@chosen))
+    if useful.is_empty() { return }
+    @spend_the_rest(choices + useful, goal)
   }
 }
 
