@@ -64,6 +64,16 @@ test "a block is split by an unreliable key if nothing else fits" {
   expect Plan.learn(table, neighbors([4]), 1).pairs().list() == neighbors([4])
 }
 
+test "a simple rule that finds a known match comes before keeping a block whole" {
+  // The 10 records with the phone 7 make 20 pairs in two runs, and 45 if they're whole.
+  table = table_of([
+    ("surname", "Lee ".repeat(8) + "Kim Kim " + "- ".repeat(14)),
+    ("phone", "- ".repeat(10) + "5 5 6 6 " + "7 ".repeat(10)),
+  ])
+
+  expect Plan.learn(table, neighbors([8, 10, 12]), each(27..=80)).missed.is_empty()
+}
+
 // A few keys with small blocks and many gaps, and a budget that's often too low for whole blocks.
 fn request_of(seed: u64) -> Request {
   var rng = random.new(seed), keys = Map<Text, List<Text>>()
