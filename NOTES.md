@@ -22,7 +22,7 @@
 - Two keys can't have the same name. A key that fails to be added leaves the table as it was.
 - If the learner has no rule that finds a known match and fits the budget, the plan has no rules and misses every known match. That isn't a failure.
 - Every learned rule finds a known match that the plan's other rules don't.
-- Spare budget goes first to known matches, as rule 10 says. What's left keeps blocks whole, for the earlier rules first.
+- Spare budget goes first to known matches, as rule 10 says. What's left keeps blocks whole, for the earlier rules first. Blocks are kept whole ahead of a simple rule only if the plan then finds as many known matches.
 - A block of up to 8 records is subdivided only if raising its rule's limits would pass the ceiling or the budget, or lose a known match. A split's limit is raised to 4 or 8, or to the ceiling if that's lower.
 - `max_keys_per_rule` doesn't count the keys that split oversized blocks.
 - The same table, matches, budget and options always give the same plan.

@@ -35,9 +35,7 @@ internal fn choose_rules(goal: Goal) -> List<Rule> {
     fee /= fee_step
   }
 
-  best.spend_the_rest(choices, goal)
-  best.add_simple_rules(choices, goal)
-  best.chosen.map(candidate => candidate.rule)
+  best.finish(choices, goal).chosen.map(candidate => candidate.rule)
 }
 
 const fee_step = 4
@@ -154,6 +152,25 @@ fn Selection.remove(edit self, at: Size, goal: Goal) -> Candidate {
   candidate
 }
 
+// Simple rules and whole blocks compete for what's left of the budget, and either can find known
+// matches. So each is tried first, and whole blocks win a tie.
+fn Selection.finish(take self, choices: [Candidate], goal: Goal) -> Selection {
+  proved require are_allowed(choices, goal) and @is_sound(goal)
+  claim result.is_sound(goal)
+
+  var whole_first = copy self
+  whole_first.spend_the_rest(choices, goal)
+  has_spent = whole_first.pair_count > @pair_count
+  _ = whole_first.add_simple_rules(choices, goal)
+
+  var simple_first = take self
+  is_better = has_spent
+    and simple_first.add_simple_rules(choices, goal)
+    and found_by(simple_first.chosen).count() > found_by(whole_first.chosen).count()
+
+  if is_better { simple_first } else { whole_first }
+}
+
 // Spends what's left of the budget, first on known matches and then on loosening rules.
 fn Selection.spend_the_rest(edit self, choices: [Candidate], goal: Goal) {
   proved require are_allowed(choices, goal) and @is_sound(goal)
@@ -176,20 +193,25 @@ fn Selection.spend_the_rest(edit self, choices: [Candidate], goal: Goal) {
   }
 }
 
-// Spends on simple rules too, until the plan is full or no other would find a known match and fit.
-fn Selection.add_simple_rules(edit self, choices: [Candidate], goal: Goal) {
+// Spends the rest with the simple rules among the choices, for as long as one of them would fit and
+// find a known match. If none does at first, it changes nothing and returns false.
+fn Selection.add_simple_rules(edit self, choices: [Candidate], goal: Goal) -> Bool {
   proved require are_allowed(choices, goal) and @is_sound(goal)
   claim @is_sound(goal)
 
   // Each round finds at least one more match. It may also free some pairs, so that others fit.
+  var changed = false
   for _ in 0..goal.known.size {
-    if @chosen.size == goal.options.max_rules { return }
+    if @chosen.size == goal.options.max_rules { break }
 
     room = Room { goal, set: @set, spare: goal.budget - @pair_count }
     useful = room.useful_rules(found_by(@chosen))
-    if useful.is_empty() { return }
+    if useful.is_empty() { break }
     @spend_the_rest(choices + useful, goal)
+    changed = true
   }
+
+  changed
 }
 
 // This falls whenever a limit is raised, which is why loosening ends.

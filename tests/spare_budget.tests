@@ -3,6 +3,7 @@ import blocking { KeyTable, Options, Pair, Plan }
 import random
 import ../demo/people
 import ./spending { Request }
+import ./stairs { Stairs }
 
 // Builds a table from each key's values, which are separated by spaces. A "-" is a missing value.
 fn table_of(keys: [(Str, Str)]) -> KeyTable {
@@ -72,6 +73,13 @@ test "a simple rule that finds a known match comes before keeping a block whole"
   ])
 
   expect Plan.learn(table, neighbors([8, 10, 12]), each(27..=80)).missed.is_empty()
+}
+
+// Spending on a simple rule first finds only 63.
+test "keeping blocks whole comes first if that finds more" {
+  stairs = Stairs.new(80)
+  plan = Plan.learn(stairs.table(), stairs.known, 1734)
+  expect plan.known_count - plan.missed.size >= 64
 }
 
 // A few keys with small blocks and many gaps, and a budget that's often too low for whole blocks.
