@@ -1,6 +1,7 @@
 // Learns plans for large tables, and checks each plan against the pairs that it then streams.
 import blocking { KeyTable, Pair, Plan, Rule }
 import ../demo/people
+import ../tests/stairs { Stairs }
 
 fn main() {
   learns_from_messy_customers()
@@ -8,6 +9,8 @@ fn main() {
   checks_new_customers_against_old()
   skips_the_pairs_of_a_huge_source(new_records: [200_000, 200_001], old_match: 0)
   skips_the_pairs_of_a_huge_source(new_records: [0, 100_000], old_match: 200_001)
+  cuts_blocks_of_every_size(700, budget: 200_000, least_found: 683)
+  cuts_blocks_of_every_size(1400, budget: 900_000, least_found: 1377)
   deals_a_huge_block()
   times_the_last_of_many_batches()
 }
@@ -70,6 +73,24 @@ fn skips_the_pairs_of_a_huge_source(new_records: [Size], old_match: Size) {
 
   if not plan.missed.is_empty() { panic("the match should have been found:\n{plan}") }
   if Clock.monotonic() - start > 10s { panic("the pairs within a source took time") }
+}
+
+fn cuts_blocks_of_every_size(top: Size, budget: Size, least_found: Size) {
+  stairs = Stairs.new(top)
+  table = stairs.table()
+  (whole, whole_time) = timed_learn(table, stairs.known, stairs.old_count)
+  if not whole.missed.is_empty() { panic("whole blocks should find every match:\n{whole}") }
+
+  (plan, time) = timed_learn(table, stairs.known, budget)
+  check_stream(plan, stairs.known, budget)
+  if top - plan.missed.size < least_found { panic("it should find {least_found}:\n{plan}") }
+  if time > whole_time * 5 { panic("cutting took {time}, and whole blocks {whole_time}") }
+}
+
+fn timed_learn(table: KeyTable, known: [Pair], budget: Size) -> (Plan, Duration) {
+  start = Clock.monotonic()
+  plan = Plan.learn(table, known, budget)
+  (plan, Clock.monotonic() - start)
 }
 
 // In record order, just one of the runs could have had records from both lists.
