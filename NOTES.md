@@ -14,6 +14,7 @@
 8. Every pair in a batch is one that its rule makes, and no pair of the plan is left out of the batches.
 9. A batch has exactly as many pairs as I was told beforehand.
 10. A plan with room for another rule misses no known match that one more simple rule would find within my budget and options. README.md lists the simple rules.
+11. Checking new records against old takes time that follows the records and the pairs that I get, even when the budget makes it cut blocks.
 
 ## Other rules
 ### Keys, matches and learning

@@ -164,6 +164,7 @@ The learner may choose other rules too. Beyond the promise its search is greedy,
 - A plan fits the matches that it learned from, and misses somewhat more of the others. Give it a few hundred, picked at random. To measure it fairly, hold some back and try them with `has_pair`.
 - On one core, a million records with 8 keys and a budget of 5 million took about 25 s and 550 MB to learn, and half a second to stream. Time grows with the records, the budget and the number of combinations of keys: 100,000 records took 26 s with 20 keys. Lower `max_keys_per_rule` if you have many.
 - Pairs within a source take no time: 200,000 identical old records and 2 new ones take under a second to learn from and stream. Sources have a cost of their own, though. With them, learning from that million took 28 to 44 s.
+- A budget that cuts blocks takes a few times as long to learn from, at most. For a million old and new records with one key, in blocks of 1,400 different sizes, it took two to three times as long as keeping them whole.
 - A batch takes about as long as the whole stream at most, and usually much less. Those of a learned plan for a million records took 0.01 to 0.1 s each. The slowest that was tried, where the last of 51 rules made every pair, took about one and a half times as long as its stream.
 
 ## What's proved
@@ -213,4 +214,4 @@ Other generated cases compare a learned plan with nearby plans, which `from_rule
 - It finds at least as many known matches as any one combination of keys that fits the options and the budget, and has no block larger than your `max_block_size`.
 - No cut can be loosened to keep a block whole, and no split below 8 can be raised to 4 or 8, without passing the ceiling or the budget, or losing a known match.
 
-Examples test a plan's text, which error you get and its text, and a `value_of` that has state. Examples and generated cases both take several batches at once. test/large.stet learns and streams plans for 200,000 records, whole and in batches. It times a block that's nearly all one source, and the last batch of a plan with many rules.
+Examples test a plan's text, which error you get and its text, and a `value_of` that has state. Examples and generated cases both take several batches at once. test/large.stet learns and streams plans for 200,000 records, whole and in batches. It times a block that's nearly all one source, blocks of many sizes that have to be cut, and the last batch of a plan with many rules. test/cutting.stet times the cutting of 30 more tables of new and old records.

@@ -65,7 +65,7 @@ test "a mixed block is dealt, and any other is cut in record order" {
 
 type Few = Int where 0 <= it <= 30
 
-// The learner stops at the first limit that's over the budget, and searches limits by halves.
+// The learner stops at the first limit that's over the budget.
 test "a higher limit never gives fewer pairs" (unnamed: Few, a: Few, b: Few, c: Few) {
   names = "a".repeat(a) + "-".repeat(unnamed) + "b".repeat(b) + "c".repeat(c)
   sources = sources_of(names)

@@ -9,7 +9,7 @@ import ./counting {
   pairs_in,
 }
 import ./keys { missing }
-import ./sources { PairCounter, Sources }
+import ./sources { Sources }
 
 // Two records, by their positions. In every pair that this package returns, `first < second`.
 pub data Pair { first: Size, second: Size }
@@ -320,23 +320,6 @@ internal fn PairSet.count_new(self, blocks: Blocks, limit: Size) -> Size? {
   }
 
   count
-}
-
-// Returns at least the number of these blocks' pairs that the set has, without visiting any pair.
-// One that's in several groupings is counted for each.
-internal fn PairSet.most_shared_with(self, blocks: Blocks) -> Int {
-  var total = 0, counter = PairCounter.new(@sources)
-  for grouping in @groupings {
-    for at in 0..blocks.count() {
-      var records = copy blocks.block(at)
-      records.sort_by_int(record => grouping.leaders[record])
-      for run in records.chunks_by(record => grouping.leaders[record]) {
-        total += counter.count(run)
-      }
-    }
-  }
-
-  total
 }
 
 // An iterator over candidate pairs, in order of `first` and then of `second`.

@@ -40,12 +40,6 @@ test "counting gives up only above the limit" {
   expect set_of(["x", "y"]).count_up_to(0) == 0
 }
 
-test "shared pairs are counted once for each rule that has them" {
-  blocks = Blocks.of_all(5).split(table_of(["x", "x", "x", "x", "y"]).columns[0])
-  expect set_of(["x", "y", "x", "x", "y"]).most_shared_with(blocks) == 3
-  expect set_of(["x1", "y-", "x1", "x-", "y1"]).most_shared_with(blocks) == 4
-}
-
 test "the pairs within a source aren't given, and aren't counted as new" {
   blocks = Blocks.of_all(6)
   var set = PairSet.new(6, sources_of("-ppqp-"))
@@ -54,6 +48,5 @@ test "the pairs within a source aren't given, and aren't counted as new" {
   set.add(blocks)
   expect tuples(set).filter(((first, _)) => first == 1) == [(1, 3), (1, 5)]
   expect set.count_up_to(12) == 12 and set.count_new(blocks, 0) == 0
-  expect set.most_shared_with(blocks) == 12
   expect set.has(0, 5) and set.has(3, 4) and not set.has(2, 4) and not set.has(4, 2)
 }

@@ -9,13 +9,13 @@ import bitset { BitSet }
 import ./blocks { Blocks }
 import ./candidates { Candidate, are_allowed, lowest_limits }
 import ./counting { order_is_ignored, rule_adds_its_new_pairs }
+import ./cuts { Cuts }
 import ./goal { Goal, is_under }
 import ./matches
 import ./meaning { block_of, blocks_are_in_the_table, has_keys_of, is_set_of, described_pairs }
 import ./pairs { PairSet }
 import ./rules { BlockSize, Rule, Split }
 import ./simple { Room }
-import ./sources { Sources }
 
 // Returns rules that make at most the budget's number of pairs between them.
 internal fn choose_rules(goal: Goal) -> List<Rule> {
@@ -292,7 +292,7 @@ fn Selection.add_with_higher_split(edit self, original: Candidate, goal: Goal) -
 
     var rule = Rule { ..original.rule, split: Split { ..split, above } }
     if rule.max_block_size is some(limit) and limit < above { rule.max_block_size = above }
-    if @add_in_place_of(original, rule, blocks_of(rule, goal), goal) { return true }
+    if @add_in_place_of(original, rule, goal) { return true }
   }
 
   false
@@ -314,43 +314,35 @@ fn Selection.add_with_looser_cut(edit self, original: Candidate, goal: Goal) -> 
   limits = looser_limits(uncut, current, goal.options.max_block_size)
   if limits.is_empty() { return false }
 
-  // There may be hundreds of limits, so those that can't fit are skipped without a count. Each of
-  // the rest is tried, since a lower one may cost more if it overlaps the other rules less.
-  most_pairs = goal.budget - @pair_count + min(@set.most_shared_with(uncut), @pair_count)
-  sources = goal.table.sources
-  start =
-    limits.partition_point(limit => cut_at(uncut, limit, sources).pair_count(sources) > most_pairs)
-  for limit in limits[start..] {
-    rule.max_block_size = limit
-    if @add_in_place_of(original, rule, cut_at(uncut, limit, sources), goal) { return true }
-  }
+  var only_here = copy original.found
+  only_here.remove_all(found_by(@chosen))
+  needed = only_here.iter().map(at => goal.known[at])
 
-  false
+  // A lower limit may cost more, if it overlaps the other rules less, so none can be skipped.
+  var cuts = Cuts.new(uncut, @set)
+  spare = goal.budget - @pair_count
+  at = limits.find_where(limit => {
+    size = limit else Size.largest()
+    needed.all(pair => cuts.keep(pair, size)) and cuts.fit(size, spare)
+  }) else return false
+
+  rule.max_block_size = limits[at]
+  @add_in_place_of(original, rule, goal)
 }
 
-// Adds a rule, which makes these blocks, if it's affordable and the plan then finds every known
-// match that the original did.
-fn Selection.add_in_place_of(
-  edit self,
-  original: Candidate,
-  rule: Rule,
-  blocks: Blocks,
-  goal: Goal,
-) -> Bool {
+// Adds a rule if it's affordable and the plan then finds every known match that the original did.
+fn Selection.add_in_place_of(edit self, original: Candidate, rule: Rule, goal: Goal) -> Bool {
   proved require @chosen.size < goal.options.max_rules and goal.allows(rule)
   proved require @is_sound(goal)
   claim @is_sound(goal)
   claim @rules() == if result { (old self).rules() + [rule] } else { (old self).rules() }
 
+  blocks = blocks_of(rule, goal)
   found = matches.found_in(blocks, goal.known, goal.table.record_count)
   var all_found = found_by(@chosen)
   all_found.add_all(found)
   all_found.has_all(original.found)
     and @add_if_affordable(Candidate.new(rule, blocks, found, goal.table.sources), goal)
-}
-
-fn cut_at(uncut: Blocks, limit: BlockSize?, sources: Sources) -> Blocks {
-  if limit is some(size) { uncut.cut(size, sources) } else { uncut }
 }
 
 // Returns a limit for each size of block that `current` cuts and the ceiling allows, highest first.
