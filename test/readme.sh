@@ -35,5 +35,16 @@ test "names that aren't in ASCII have initials" {
   names: List<Text> = ["Émile Roy", "Émile Roi", "Иван", "Иван", "Ólafur", "Олег", "", ""]
   expect same_initial(names) == [(0, 1), (2, 3)]
 }
+
+// Some of these can't be seen, but they still count as blank.
+const blanks: List<Str> = ["", " ", "\\t ", "\\u{a0}", "\\u{3000}", "\\u{200b}", "\\u{feff}"]
+
+test "names share an initial just when they begin alike, after any blanks" (a: Char, b: Char) {
+  if "{a}".is_blank() or "{b}".is_blank() { return }
+
+  blank: Text = each(blanks)
+  pairs = same_initial(["{a}x", "{blank}{a}y", blank, blank, "{b}x"])
+  expect pairs == if a == b { [(0, 1), (0, 4), (1, 4)] } else { [(0, 1)] }
+}
 STET
 stet test "$work/initials.stet" --only initial
