@@ -21,7 +21,9 @@ fn main() {
   // A record is known by its position. A key that's none or blank is missing.
   var table = KeyTable.new(people.size)
   table.add("postal code", at => people[at].postal_code)
-  table.add("initial", at => people[at].name.first_bytes(1))
+  table.add("initial", at => {
+    people[at].name.chars.map(c => "{c}").first_where(c => not c.is_blank())
+  })
 
   known = [Pair { first: 0, second: 2 }, Pair { first: 1, second: 5 }]
   plan = Plan.learn(table, known, budget: 3)
@@ -214,4 +216,4 @@ Other generated cases compare a learned plan with nearby plans, which `from_rule
 - It finds at least as many known matches as any one combination of keys that fits the options and the budget, and has no block larger than your `max_block_size`.
 - No cut can be loosened to keep a block whole, and no split below 8 can be raised to 4 or 8, without passing the ceiling or the budget, or losing a known match.
 
-Examples test a plan's text, which error you get and its text, and a `value_of` that has state. Examples and generated cases both take several batches at once. test/large.stet learns and streams plans for 200,000 records, whole and in batches. It times a block that's nearly all one source, blocks of many sizes that have to be cut, and the last batch of a plan with many rules. test/cutting.stet times the cutting of 30 more tables of new and old records.
+Examples test a plan's text, which error you get and its text, and a `value_of` that has state. Examples and generated cases both take several batches at once. test/large.stet learns and streams plans for 200,000 records, whole and in batches. It times a block that's nearly all one source, blocks of many sizes that have to be cut, and the last batch of a plan with many rules. test/cutting.stet times the cutting of 30 more tables of new and old records. test/readme.sh runs the programs on this page.

@@ -26,7 +26,7 @@ data Person { name: Text }
 fn same_initial(names: [Text]) -> List<(Size, Size)> {
   people = names.map(name => Person { name })
   var table = KeyTable.new(people.size)
-$(grep 'table.add("initial"' README.md)
+$(sed -n '/table.add("initial"/,/^$/p' README.md)
   plan = Plan.from_rules(table, [], Size.largest(), [Rule { keys: ["initial"] }])
   plan.pairs().map(pair => (pair.first, pair.second))
 }
