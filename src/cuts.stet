@@ -13,29 +13,31 @@ internal type Cuts {
   set: read PairSet,
   // The blocks that have any pairs, largest first.
   lines: List<Line>,
-  // Where each record is among those.
-  seats: List<Seat?>,
   // How many pairs they'd add if they were all whole.
   whole_cost: Int,
 }
 
+// Where a record is among the lines.
 type Seat { line: Size, place: Size }
 
 // One block, with its records in the order that a cut takes them.
 type Line {
   records: List<Size>,
   is_dealt: Bool,
+  // The places of its pairs that have to stay together.
+  needed: List<(Size, Size)> = [],
   // At each distance, how many of its records that are so far apart would be a new pair.
   new_by_distance: List<Int>,
   whole_cost: Int,
   // The last price that was worked out. Most limits give a block as many runs as the one before.
-  price: Price = Price { run_count: 1, cost: 0, is_exact: false },
+  price: Price = Price { run_count: 0, cost: 0, is_exact: false },
 }
 
 // A block adds at least `cost` pairs if it's cut into `run_count` runs.
 type Price { run_count: Int, cost: Int, is_exact: Bool }
 
-internal fn Cuts.new(uncut: Blocks, set: PairSet) -> Cuts {
+// `needed` are some of the blocks' pairs.
+internal fn Cuts.new(uncut: Blocks, set: PairSet, needed: [Pair]) -> Cuts {
   var lines = List<Line>(), counter = PairCounter.new(set.sources)
   for at in 0..uncut.count() {
     if counter.count(uncut.block(at)) > 0 { lines.push(Line.new(uncut.block(at), set.sources)) }
@@ -47,6 +49,11 @@ internal fn Cuts.new(uncut: Blocks, set: PairSet) -> Cuts {
     for place, record in line.records { seats[record] = Seat { line: at, place } }
   }
 
+  for pair in needed {
+    (some(a), some(b)) = (seats[pair.first], seats[pair.second]) else panic("it's in a block")
+    lines[a.line].needed.push((a.place, b.place))
+  }
+
   for pair in set.pairs() {
     if seats[pair.first] is some(a) and seats[pair.second] is some(b) and a.line == b.line {
       edit line = lines[a.line]
@@ -56,7 +63,7 @@ internal fn Cuts.new(uncut: Blocks, set: PairSet) -> Cuts {
   }
 
   whole_cost = lines.sum(line => line.whole_cost)
-  Cuts { set, lines, seats, whole_cost }
+  Cuts { set, lines, whole_cost }
 }
 
 // Starts with all of the block's pairs as new ones.
@@ -73,12 +80,16 @@ fn Line.new(block: [Size], sources: Sources) -> Line {
   Line { records, is_dealt: sources.are_mixed_in(block), new_by_distance, whole_cost }
 }
 
-// Whether a cut at this limit would leave together the two records of a pair in these blocks.
-internal fn Cuts.keep(self, pair: Pair, limit: BlockSize) -> Bool {
-  (some(a), some(b)) = (@seats[pair.first], @seats[pair.second]) else panic("it's in a block")
-  line = @lines[a.line]
-  run_count = line.records.size.ceil_div(limit)
-  line.run_at(a.place, run_count) == line.run_at(b.place, run_count)
+fn Cuts.count_oversized(self, limit: BlockSize) -> Size {
+  @lines.partition_point(line => line.records.size > limit)
+}
+
+// Whether a cut at this limit would keep every pair that's needed.
+internal fn Cuts.keep_needed(self, limit: BlockSize) -> Bool {
+  @lines[..@count_oversized(limit)].all(line => {
+    run_count = line.records.size.ceil_div(limit)
+    line.needed.all(((a, b)) => line.run_at(a, run_count) == line.run_at(b, run_count))
+  })
 }
 
 fn Line.run_at(self, place: Size, run_count: Int) -> Int {
@@ -87,7 +98,7 @@ fn Line.run_at(self, place: Size, run_count: Int) -> Int {
 
 // Whether the blocks, cut at this limit, would add at most `spare` pairs to the set.
 internal fn Cuts.fit(edit self, limit: BlockSize, spare: Size) -> Bool {
-  oversized = @lines.partition_point(line => line.records.size > limit)
+  oversized = @count_oversized(limit)
   var cost = @whole_cost
   for edit line in @lines[..oversized] {
     run_count = line.records.size.ceil_div(limit)

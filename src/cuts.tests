@@ -21,7 +21,9 @@ test "what's said of a limit is what cutting at it really does" (seed: u64) {
   }
 
   uncut = everyone.split(columns[0])
-  var cuts = Cuts.new(uncut, set)
+  pairs = uncut.sample(size * size, sources)
+  needed = pairs.filter(_ => rng.below(pairs.size) < 2)
+  var cuts = Cuts.new(uncut, set, needed)
   for limit in reverse 2..=size {
     runs = uncut.cut(limit, sources)
     cost = set.count_new(runs, Size.largest()) else panic("there's no limit")
@@ -29,8 +31,7 @@ test "what's said of a limit is what cutting at it really does" (seed: u64) {
     expect cuts.fit(limit, cost)
 
     leaders = runs.leaders(size)
-    for pair in uncut.sample(size * size, sources) {
-      expect cuts.keep(pair, limit) == (leaders[pair.first] == leaders[pair.second])
-    }
+    expect cuts.keep_needed(limit)
+      == needed.all(pair => leaders[pair.first] == leaders[pair.second])
   }
 }

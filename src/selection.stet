@@ -319,11 +319,11 @@ fn Selection.add_with_looser_cut(edit self, original: Candidate, goal: Goal) -> 
   needed = only_here.iter().map(at => goal.known[at])
 
   // A lower limit may cost more, if it overlaps the other rules less, so none can be skipped.
-  var cuts = Cuts.new(uncut, @set)
+  var cuts = Cuts.new(uncut, @set, needed)
   spare = goal.budget - @pair_count
   at = limits.find_where(limit => {
     size = limit else Size.largest()
-    needed.all(pair => cuts.keep(pair, size)) and cuts.fit(size, spare)
+    cuts.keep_needed(size) and cuts.fit(size, spare)
   }) else return false
 
   rule.max_block_size = limits[at]
