@@ -1,8 +1,5 @@
 # Notes
 
-## Open questions about the spec
-- Is it a simple rule to split blocks by a key that all of their records lack? The ticket's list has no exception, but its case 1 says that a budget of 6 misses (8,9), and "same surname, splitting blocks of more than 2 by phone" would find it in 3 pairs, since no Lee has a phone and so they all drop out. That would also skip a block that no key subdivides, and the ticket keeps the rules about keeping blocks whole. So such a split isn't a simple rule. It is one as soon as any record in the oversized blocks has the key, as in case 6. Is that what you want?
-
 ## Rules that must always hold
 1. I never compare the same two records twice, or a record with itself.
 2. Two records are never paired because they both lack a key.
