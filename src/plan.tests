@@ -23,6 +23,25 @@ test "a plan reads as its rules, what they cost and what they miss" {
     """
 }
 
+test "limits have commas, and positions don't" {
+  var table = KeyTable.new(1002)
+  table.add("surname", record => match record {
+    1000 => "Lee"
+    1001 => "Kim"
+    else => none
+  })
+
+  rule = Rule { keys: ["surname"], max_block_size: 1000 }
+  plan = Plan.from_rules(table, [Pair { first: 1001, second: 1000 }], 1000, [rule])
+  expect "{plan}" == """
+    Compare 0 pairs, of a budget of 1,000.
+    Rule 1: same surname, cutting blocks of more than 1,000
+      0 pairs, with 0 known matches
+    Finds 0 of 1 known match.
+      misses records 1000 and 1001
+    """
+}
+
 test "an error says what was wrong" {
   expect "{PlanError.no_such_record(Pair { first: 1, second: 9 })}"
     == "the known match of 1 and 9 names a record that doesn't exist"

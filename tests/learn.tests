@@ -168,3 +168,55 @@ test "a cut isn't loosened if that would lose a known match" {
   expect plan.rules.map(rule => "{rule}") == ["same a, cutting blocks of more than 8"]
   expect plan.missed.is_empty()
 }
+
+test "known matches aren't chained" {
+  var table = KeyTable.new(3)
+  add_runs(edit table, "surname", [(0, 2), (2, 3)])
+  add_runs(edit table, "phone", [(0, 1), (1, 3)])
+
+  known = first_two + [Pair { first: 1, second: 2 }]
+  plan = Plan.learn(table, known, 3)
+  expect plan.rules.map(rule => "{rule}") == ["same surname", "same phone"]
+  expect plan.pairs().list() == known
+  expect plan.known_count == 2 and plan.missed.is_empty()
+}
+
+test "spare budget keeps a block whole if the ceiling allows, and doesn't just lengthen its runs" {
+  var table = KeyTable.new(101)
+  add_runs(edit table, "surname", [(0, 101)])
+
+  // There are ten runs of 8 and three of 7.
+  cut = Plan.learn(table, first_two, 10_000, Options { max_block_size: 100 })
+  expect cut.rules.map(rule => "{rule}") == ["same surname, cutting blocks of more than 8"]
+  expect cut.pair_count == 343
+
+  whole = Plan.learn(table, first_two, 10_000, Options { max_block_size: 101 })
+  expect whole.rules.map(rule => "{rule}") == ["same surname, cutting blocks of more than 101"]
+  expect whole.pair_count == 5050 and whole.summaries[0].blocks_cut == 0
+}
+
+fn phones_with(placeholder: Text?) -> KeyTable {
+  var table = KeyTable.new(10_002)
+  table.add("phone", record => if record < 2 { "5" } else { placeholder })
+  table
+}
+
+test "a placeholder's block is never skipped, so it can leave a plan with no rules" {
+  crowded = Plan.learn(phones_with("n/a"), first_two, 1000)
+  expect crowded.rules.is_empty() and crowded.missed == first_two
+
+  plan = Plan.learn(phones_with(none), first_two, 1000)
+  expect plan.rules.map(rule => "{rule}") == ["same phone"] and plan.pairs().list() == first_two
+}
+
+test "records that lack the key that splits their block drop out, however much budget is left" {
+  var table = KeyTable.new(104)
+  add_runs(edit table, "surname", [(0, 100), (100, 102), (102, 104)])
+  add_runs(edit table, "phone", [(0, 1), (100, 102)])
+
+  known = [Pair { first: 100, second: 101 }, Pair { first: 102, second: 103 }]
+  plan = Plan.learn(table, known, 1_000_000)
+  expect plan.rules.map(rule => "{rule}")
+    == ["same surname, splitting blocks of more than 8 by phone"]
+  expect plan.pairs().list() == known
+}
