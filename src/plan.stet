@@ -3,6 +3,7 @@ import ./blocks { Blocks }
 import ./errors { NoSuchRule, PlanError }
 import ./goal { Goal, Options }
 import ./keys { KeyTable }
+import ./learner
 import ./matches
 import ./meaning {
   blocks_are_in_the_table, has_keys_of, is_set_of, described_batch, described_pairs,
@@ -10,7 +11,6 @@ import ./meaning {
 }
 import ./pairs { Batch, Pair, PairSet, Pairs, batch_is_exact, is_rising, list_is_exact }
 import ./rules { Rule }
-import ./selection
 
 // A plan keeps what it needs to produce its pairs, so it can outlive the KeyTable.
 pub type Plan {
@@ -89,7 +89,7 @@ pub fn Plan.learn(
   if known.is_empty() { fail :no_known_matches }
 
   findable = matches.findable(matches.normalize(known, table.record_count), table.sources)
-  rules = selection.choose_rules(Goal { table, known: findable, budget, options })
+  rules = learner.choose_rules(Goal { table, known: findable, budget, options })
 
   // The claim about failing shows that this call succeeds, so the rules always fit.
   Plan.from_rules(table, known, budget, rules)

@@ -1,10 +1,7 @@
-// Chooses a few of the candidate rules.
+// Some candidates that have been chosen, with the exact number of their pairs.
 //
-// This is maximum coverage under a budget, which is NP-hard, so the choice is greedy: each step
-// takes the rule that finds the most new matches for its price. Two things are scarce, the pairs in
-// the budget and the places for rules, and it isn't known beforehand which will run out first. So a
-// rule's price is its new pairs plus a fee for its place, and the search is run with a range of
-// fees.
+// Rules are only added and removed here, which keeps that count exact and within the budget,
+// whatever the rest of the learner asks for.
 import bitset { BitSet }
 import ./blocks { Blocks }
 import ./candidates { Candidate, are_allowed, lowest_limits }
@@ -17,36 +14,17 @@ import ./pairs { PairSet }
 import ./rules { BlockSize, Rule, Split }
 import ./simple { Room }
 
-// Returns rules that make at most the budget's number of pairs between them.
-internal fn choose_rules(goal: Goal) -> List<Rule> {
-  claim described_pairs(goal.table, result).size <= goal.budget
-  claim every rule in result { goal.allows(rule) }
-  claim result.size <= goal.options.max_rules
-
-  choices = candidates.list(goal)
-  dearest = choices.map(candidate => candidate.pair_count).max() else 0
-
-  // With a fee this high, matches alone decide, so the plan is no worse than the best single rule.
-  var best = choose_greedily(goal, choices, F64(dearest) * F64(goal.known.size + 1))
-  var fee = dearest
-  while fee > 0 {
-    selection = choose_greedily(goal, choices, F64(fee))
-    if selection.rank() < best.rank() { best = selection }
-    fee /= fee_step
-  }
-
-  best.finish(choices, goal).chosen.map(candidate => candidate.rule)
+internal type Selection {
+  internal readonly chosen: List<Candidate> = [],
+  internal readonly set: PairSet,
+  internal readonly pair_count: Size = 0,
 }
 
-const fee_step = 4
-
-type Selection { chosen: List<Candidate> = [], set: PairSet, pair_count: Size = 0 }
-
-spec fn Selection.rules(self) -> [Rule] { @chosen.map(candidate => candidate.rule) }
+internal spec fn Selection.rules(self) -> [Rule] { @chosen.map(candidate => candidate.rule) }
 
 // Whether `set` has the chosen rules' blocks, in the same order, `pair_count` is the exact number
 // of their pairs, and they keep to the budget and the options.
-spec fn Selection.is_sound(self, goal: Goal) -> Bool {
+internal spec fn Selection.is_sound(self, goal: Goal) -> Bool {
   is_set_of(@set, goal.table, @rules())
     and @pair_count == described_pairs(goal.table, @rules()).size
     and @pair_count <= goal.budget
@@ -54,10 +32,14 @@ spec fn Selection.is_sound(self, goal: Goal) -> Bool {
     and every rule in @rules() { goal.allows(rule) }
 }
 
-// Lower is better.
-fn Selection.rank(self) -> (Int, Int, Int) {
-  (-found_by(@chosen).count(), @pair_count, @chosen.size)
+internal fn Selection.new(goal: Goal) -> Selection {
+  claim result.is_sound(goal)
+
+  Selection { set: PairSet.new(goal.table.record_count, goal.table.sources) }
 }
+
+// The positions of the known matches that its rules find.
+internal fn Selection.found(self) -> BitSet { found_by(@chosen) }
 
 fn found_by(chosen: [Candidate]) -> BitSet {
   var found = BitSet.new()
@@ -65,48 +47,13 @@ fn found_by(chosen: [Candidate]) -> BitSet {
   found
 }
 
-fn choose_greedily(goal: Goal, choices: [Candidate], fee: F64) -> Selection {
-  proved require are_allowed(choices, goal)
-  claim result.is_sound(goal)
-
-  var selection = Selection { set: PairSet.new(goal.table.record_count, goal.table.sources) }
-  var untried = List<read Candidate>()
-  for candidate in choices { untried.push(candidate) }
-  while selection.chosen.size < goal.options.max_rules {
-    invariant selection.is_sound(goal)
-    invariant every candidate in untried { goal.allows(candidate.rule) }
-    decreases untried.size
-
-    at = selection.best_next(untried, goal.budget, fee) else break
-    if selection.add_if_affordable(untried.remove(at), goal) { selection.drop_redundant(goal) }
-  }
-
-  selection
-}
-
-// Returns the position of the candidate that's the best value, among those that seem affordable.
-fn Selection.best_next(self, untried: [read Candidate], budget: Size, fee: F64) -> Size? {
-  found = found_by(@chosen)
-  var best: Size? = none, best_value = 0.0
-  for at, candidate in untried {
-    gain = candidate.gain(found)
-    if gain == 0 { continue }
-
-    cost = @estimate_new_pairs(candidate)
-    value = F64(gain) / (F64(cost) + fee)
-    if cost <= budget - @pair_count and value > best_value { (best, best_value) = (at, value) }
-  }
-
-  best
-}
-
-fn Selection.estimate_new_pairs(self, candidate: Candidate) -> Int {
+internal fn Selection.estimate_new_pairs(self, candidate: Candidate) -> Int {
   new_in_sample = candidate.sample.count(pair => not @set.has(pair.first, pair.second))
   candidate.pair_count * new_in_sample / candidate.sample.size
 }
 
 // Adds a candidate if its new pairs, counted exactly, fit the budget.
-fn Selection.add_if_affordable(edit self, candidate: Candidate, goal: Goal) -> Bool {
+internal fn Selection.add_if_affordable(edit self, candidate: Candidate, goal: Goal) -> Bool {
   proved require @chosen.size < goal.options.max_rules and goal.allows(candidate.rule)
   proved require @is_sound(goal)
   claim @is_sound(goal)
@@ -125,7 +72,7 @@ fn Selection.add_if_affordable(edit self, candidate: Candidate, goal: Goal) -> B
 }
 
 // Drops each rule whose known matches the others all find, which frees its place and its pairs.
-fn Selection.drop_redundant(edit self, goal: Goal) {
+internal fn Selection.drop_redundant(edit self, goal: Goal) {
   proved require @is_sound(goal)
   claim @is_sound(goal)
   claim total_tightness(@rules()) <= total_tightness((old self).rules())
@@ -154,7 +101,7 @@ fn Selection.remove(edit self, at: Size, goal: Goal) -> Candidate {
 
 // Simple rules and whole blocks compete for what's left of the budget, and either can find known
 // matches. So each is tried first, and whole blocks win a tie.
-fn Selection.finish(take self, choices: [Candidate], goal: Goal) -> Selection {
+internal fn Selection.finish(take self, choices: [Candidate], goal: Goal) -> Selection {
   proved require are_allowed(choices, goal) and @is_sound(goal)
   claim result.is_sound(goal)
 
