@@ -4,14 +4,13 @@
 // whatever the rest of the learner asks for.
 import bitset { BitSet }
 import ./blocks { Blocks }
-import ./candidates { Candidate, are_allowed, lowest_limits }
-import ./counting { order_is_ignored, rule_adds_its_new_pairs }
-import ./cuts { Cuts }
-import ./goal { Goal, is_under }
-import ./matches
+import ./candidates { Candidate, are_allowed }
+import ./counting { rule_adds_its_new_pairs }
+import ./goal { Goal }
+import ./loosening { loosen_each, tightness, total_tightness }
 import ./meaning { block_of, blocks_are_in_the_table, has_keys_of, is_set_of, described_pairs }
 import ./pairs { PairSet }
-import ./rules { BlockSize, Rule, Split }
+import ./rules { Rule }
 import ./simple { Room }
 
 internal type Selection {
@@ -84,7 +83,7 @@ internal fn Selection.drop_redundant(edit self, goal: Goal) {
   }
 }
 
-fn Selection.remove(edit self, at: Size, goal: Goal) -> Candidate {
+internal fn Selection.remove(edit self, at: Size, goal: Goal) -> Candidate {
   proved require @is_sound(goal)
   claim @is_sound(goal)
   claim at < (old @chosen).size and result.rule == (old self).rules()[at]
@@ -132,7 +131,7 @@ fn Selection.spend_the_rest(edit self, choices: [Candidate], goal: Goal) {
 
     if @add_any_that_fits(unused, goal) is some(at) {
       _ = unused.remove(at)
-    } else if not @loosen_each(goal) {
+    } else if not loosen_each(edit self, goal) {
       return
     }
 
@@ -161,17 +160,6 @@ fn Selection.add_simple_rules(edit self, choices: [Candidate], goal: Goal) -> Bo
   changed
 }
 
-// This falls whenever a limit is raised, which is why loosening ends.
-spec fn tightness(rule: Rule) -> Int {
-  room_above(rule.split?.above) + room_above(rule.max_block_size)
-}
-
-spec fn room_above(limit: BlockSize?) -> Int {
-  if limit is some(size) { Size.largest() + 1 - size } else { 0 }
-}
-
-spec fn total_tightness(rules: [Rule]) -> Int { rules.sum(rule => tightness(rule)) }
-
 // Adds the candidate that finds the most new matches, among those that fit, and returns its
 // position. The greedy search passes over one whose estimate is too high, so this counts each.
 fn Selection.add_any_that_fits(edit self, unused: [read Candidate], goal: Goal) -> Size? {
@@ -194,122 +182,7 @@ fn Selection.add_any_that_fits(edit self, unused: [read Candidate], goal: Goal) 
   none
 }
 
-// Keeps blocks whole that are small or would be cut, and returns whether any rule changed. Their
-// records are likely duplicates even if no known match is among them.
-fn Selection.loosen_each(edit self, goal: Goal) -> Bool {
-  proved require @is_sound(goal)
-  claim @is_sound(goal)
-  claim if result {
-    total_tightness(@rules()) < total_tightness((old self).rules())
-  }
-
-  // Each rule is taken from the front and put back at the end, so they keep their order.
-  var changed = false
-  for _ in 0..@chosen.size {
-    invariant total_tightness(@rules()) + (if changed { 1 } else { 0 })
-      <= total_tightness((old self).rules())
-
-    proof order_is_ignored(goal.table, @rules())
-    original = @remove(0, goal)
-    if @add_with_higher_split(original, goal) or @add_with_looser_cut(original, goal) {
-      changed = true
-    } else if not @add_if_affordable(original, goal) {
-      impossible("the rule fitted before it was taken out")
-    }
-  }
-
-  changed
-}
-
-// Adds a version of a rule that splits fewer blocks of up to 8, if there's one that will do. The
-// keys that were chosen for a low limit may let a higher one fit after all.
-fn Selection.add_with_higher_split(edit self, original: Candidate, goal: Goal) -> Bool {
-  proved require @chosen.size < goal.options.max_rules and goal.allows(original.rule)
-  proved require @is_sound(goal)
-  claim @is_sound(goal)
-  claim if result { @chosen.size == (old @chosen).size + 1 } else { @rules() == (old self).rules() }
-  claim if result {
-    total_tightness(@rules()) < total_tightness((old self).rules()) + tightness(original.rule)
-  }
-
-  split = original.rule.split else return false
-  for usual in lowest_limits {
-    above = min(usual, goal.options.max_block_size else usual)
-    if above <= split.above { break }
-
-    var rule = Rule { ..original.rule, split: Split { ..split, above } }
-    if rule.max_block_size is some(limit) and limit < above { rule.max_block_size = above }
-    if @add_in_place_of(original, rule, goal) { return true }
-  }
-
-  false
-}
-
-// Adds a version of a rule that cuts fewer blocks, if there's one that will do.
-fn Selection.add_with_looser_cut(edit self, original: Candidate, goal: Goal) -> Bool {
-  proved require @chosen.size < goal.options.max_rules and goal.allows(original.rule)
-  proved require @is_sound(goal)
-  claim @is_sound(goal)
-  claim if result { @chosen.size == (old @chosen).size + 1 } else { @rules() == (old self).rules() }
-  claim if result {
-    total_tightness(@rules()) < total_tightness((old self).rules()) + tightness(original.rule)
-  }
-
-  current = original.rule.max_block_size else return false
-  var rule = Rule { ..original.rule, max_block_size: none }
-  uncut = blocks_of(rule, goal)
-  limits = looser_limits(uncut, current, goal.options.max_block_size)
-  if limits.is_empty() { return false }
-
-  var only_here = copy original.found
-  only_here.remove_all(found_by(@chosen))
-  needed = only_here.iter().map(at => goal.known[at])
-
-  // A lower limit may cost more, if it overlaps the other rules less, so none can be skipped.
-  var cuts = Cuts.new(uncut, @set, needed)
-  spare = goal.budget - @pair_count
-  at = limits.find_where(limit => {
-    size = limit else Size.largest()
-    cuts.keep_needed(size) and cuts.fit(size, spare)
-  }) else return false
-
-  rule.max_block_size = limits[at]
-  @add_in_place_of(original, rule, goal)
-}
-
-// Adds a rule if it's affordable and the plan then finds every known match that the original did.
-fn Selection.add_in_place_of(edit self, original: Candidate, rule: Rule, goal: Goal) -> Bool {
-  proved require @chosen.size < goal.options.max_rules and goal.allows(rule)
-  proved require @is_sound(goal)
-  claim @is_sound(goal)
-  claim @rules() == if result { (old self).rules() + [rule] } else { (old self).rules() }
-
-  blocks = blocks_of(rule, goal)
-  found = matches.found_in(blocks, goal.known, goal.table.record_count)
-  var all_found = found_by(@chosen)
-  all_found.add_all(found)
-  all_found.has_all(original.found)
-    and @add_if_affordable(Candidate.new(rule, blocks, found, goal.table.sources), goal)
-}
-
-// Returns a limit for each size of block that `current` cuts and the ceiling allows, highest first.
-fn looser_limits(uncut: Blocks, current: BlockSize, ceiling: BlockSize?) -> List<BlockSize?> {
-  claim every limit in result { is_under(limit, ceiling) and not is_under(limit, current) }
-
-  var sizes = List.filled_by(uncut.count(), at => uncut.block(at).size).sorted()
-  sizes.dedup()
-  largest = sizes.last() else return []
-  var limits = List<BlockSize?>()
-  for size in reverse sizes {
-    if current < size <= (ceiling else largest) {
-      limits.push(if size == largest { ceiling } else { size })
-    }
-  }
-
-  limits
-}
-
-fn blocks_of(rule: Rule, goal: Goal) -> Blocks {
+internal fn blocks_of(rule: Rule, goal: Goal) -> Blocks {
   proved require has_keys_of(goal.table, rule)
   claim every record: Size { result.around(record) == block_of(goal.table, rule, record) }
 
@@ -317,7 +190,7 @@ fn blocks_of(rule: Rule, goal: Goal) -> Blocks {
 }
 
 // Each call has to be proved unreachable.
-fn impossible(why: Str) -> never {
+internal fn impossible(why: Str) -> never {
   proved require false
 
   panic("{why}")

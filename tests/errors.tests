@@ -1,5 +1,5 @@
 // Which error a caller gets, and what it says.
-import blocking { DuplicateKey, KeyTable, Pair, Plan, Rule }
+import blocking { KeyTable, Pair, Plan, Rule }
 
 fn two_lees() -> KeyTable {
   var table = KeyTable.new(2)
