@@ -5,6 +5,7 @@ import ./goal { Goal }
 import ./greedy
 import ./meaning { described_pairs }
 import ./rules { Rule }
+import ./spending
 
 // Returns rules that make at most the budget's number of pairs between them.
 internal fn choose_rules(goal: Goal) -> List<Rule> {
@@ -13,6 +14,6 @@ internal fn choose_rules(goal: Goal) -> List<Rule> {
   claim result.size <= goal.options.max_rules
 
   choices = candidates.list(goal)
-  selection = greedy.search(goal, choices).finish(choices, goal)
+  selection = spending.spend_spare_budget(greedy.search(goal, choices), choices, goal)
   selection.chosen.map(candidate => candidate.rule)
 }

@@ -4,14 +4,13 @@
 // whatever the rest of the learner asks for.
 import bitset { BitSet }
 import ./blocks { Blocks }
-import ./candidates { Candidate, are_allowed }
+import ./candidates { Candidate }
 import ./counting { rule_adds_its_new_pairs }
 import ./goal { Goal }
-import ./loosening { loosen_each, tightness, total_tightness }
+import ./loosening { tightness, total_tightness }
 import ./meaning { block_of, blocks_are_in_the_table, has_keys_of, is_set_of, described_pairs }
 import ./pairs { PairSet }
 import ./rules { Rule }
-import ./simple { Room }
 
 internal type Selection {
   internal readonly chosen: List<Candidate> = [],
@@ -46,6 +45,7 @@ fn found_by(chosen: [Candidate]) -> BitSet {
   found
 }
 
+// How many pairs a candidate would add, judging by its sample.
 internal fn Selection.estimate_new_pairs(self, candidate: Candidate) -> Int {
   new_in_sample = candidate.sample.count(pair => not @set.has(pair.first, pair.second))
   candidate.pair_count * new_in_sample / candidate.sample.size
@@ -83,6 +83,7 @@ internal fn Selection.drop_redundant(edit self, goal: Goal) {
   }
 }
 
+// Takes out the rule in this position, and refunds the pairs that only it made.
 internal fn Selection.remove(edit self, at: Size, goal: Goal) -> Candidate {
   proved require @is_sound(goal)
   claim @is_sound(goal)
@@ -98,90 +99,7 @@ internal fn Selection.remove(edit self, at: Size, goal: Goal) -> Candidate {
   candidate
 }
 
-// Simple rules and whole blocks compete for what's left of the budget, and either can find known
-// matches. So each is tried first, and whole blocks win a tie.
-internal fn Selection.finish(take self, choices: [Candidate], goal: Goal) -> Selection {
-  proved require are_allowed(choices, goal) and @is_sound(goal)
-  claim result.is_sound(goal)
-
-  var whole_first = copy self
-  whole_first.spend_the_rest(choices, goal)
-  has_spent = whole_first.pair_count > @pair_count
-  _ = whole_first.add_simple_rules(choices, goal)
-
-  var simple_first = take self
-  is_better = has_spent
-    and simple_first.add_simple_rules(choices, goal)
-    and found_by(simple_first.chosen).count() > found_by(whole_first.chosen).count()
-
-  if is_better { simple_first } else { whole_first }
-}
-
-// Spends what's left of the budget, first on known matches and then on loosening rules.
-fn Selection.spend_the_rest(edit self, choices: [Candidate], goal: Goal) {
-  proved require are_allowed(choices, goal) and @is_sound(goal)
-  claim @is_sound(goal)
-
-  var unused = List<read Candidate>()
-  for candidate in choices { unused.push(candidate) }
-
-  // Each change may allow another. It can make a rule redundant, or make two rules' cuts line up.
-  loop {
-    decreases (unused.size, total_tightness(@rules()))
-
-    if @add_any_that_fits(unused, goal) is some(at) {
-      _ = unused.remove(at)
-    } else if not loosen_each(edit self, goal) {
-      return
-    }
-
-    @drop_redundant(goal)
-  }
-}
-
-// Spends the rest with the simple rules among the choices, for as long as one of them would fit and
-// find a known match. If none does at first, it changes nothing and returns false.
-fn Selection.add_simple_rules(edit self, choices: [Candidate], goal: Goal) -> Bool {
-  proved require are_allowed(choices, goal) and @is_sound(goal)
-  claim @is_sound(goal)
-
-  // Each round finds at least one more match. It may also free some pairs, so that others fit.
-  var changed = false
-  for _ in 0..goal.known.size {
-    if @chosen.size == goal.options.max_rules { break }
-
-    room = Room { goal, set: @set, spare: goal.budget - @pair_count }
-    useful = room.useful_rules(found_by(@chosen))
-    if useful.is_empty() { break }
-    @spend_the_rest(choices + useful, goal)
-    changed = true
-  }
-
-  changed
-}
-
-// Adds the candidate that finds the most new matches, among those that fit, and returns its
-// position. The greedy search passes over one whose estimate is too high, so this counts each.
-fn Selection.add_any_that_fits(edit self, unused: [read Candidate], goal: Goal) -> Size? {
-  proved require every candidate in unused { goal.allows(candidate.rule) }
-  proved require @is_sound(goal)
-  claim @is_sound(goal)
-  claim if result is some(at) { at < unused.size } else { @rules() == (old self).rules() }
-
-  if @chosen.size == goal.options.max_rules { return none }
-
-  // Each new match is a new pair, which rules out many candidates without a count.
-  found = found_by(@chosen)
-  var useful = List<Size>.filled_by(unused.size, at => at)
-  useful.retain(at => 0 < unused[at].gain(found) <= goal.budget - @pair_count)
-  useful.sort_by(at => (-unused[at].gain(found), @estimate_new_pairs(unused[at])))
-  for at in useful {
-    if @add_if_affordable(unused[at], goal) { return at }
-  }
-
-  none
-}
-
+// A candidate doesn't keep its blocks, so they're formed again when they're needed.
 internal fn blocks_of(rule: Rule, goal: Goal) -> Blocks {
   proved require has_keys_of(goal.table, rule)
   claim every record: Size { result.around(record) == block_of(goal.table, rule, record) }
