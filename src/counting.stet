@@ -122,7 +122,7 @@ internal proof fn rule_adds_its_new_pairs(
     == described_pairs(table, rules.without(at)).size + new_count(others, pairs_in(blocks.lists))
 
   set_has_the_pairs(others, table, rules.without(at))
-  list_is_exact(others)
+  list_is_exact(others, :all)
   pairs_in_is_exact(blocks.lists, blocks.lists.size)
   one_more_rule(table, rules, at)
   added = pairs_in(blocks.lists).filter(pair => is_new(others, pair.first, pair.second))
@@ -131,7 +131,7 @@ internal proof fn rule_adds_its_new_pairs(
       == joins(table, rules[at], pair)
   }
 
-  sizes_add_up(others.list(), added, described_pairs(table, rules))
+  sizes_add_up(others.list(:all), added, described_pairs(table, rules))
 }
 
 // Moving the first rule to the end leaves the pairs as they were.

@@ -2,7 +2,7 @@
 // code that forms blocks is proved to agree with it.
 import ./dealing { cut_with }
 import ./keys { KeyTable }
-import ./pairs { Pair, PairSet, all_pairs, batch_is_a_filter, list_is_a_filter }
+import ./pairs { Pair, PairSet, all_pairs, list_is_a_filter }
 import ./partition { everyone_with, rises }
 import ./rules { Rule }
 
@@ -91,26 +91,26 @@ internal spec fn is_set_of(set: PairSet, table: KeyTable, rules: [Rule]) -> Bool
 
 internal proof fn set_has_the_pairs(set: PairSet, table: KeyTable, rules: [Rule]) {
   require is_set_of(set, table, rules)
-  claim set.list() == described_pairs(table, rules)
+  claim set.list(:all) == described_pairs(table, rules)
 
-  list_is_a_filter(set, 0, 1)
+  list_is_a_filter(set, :all, 0, 1)
 
   filter_same(
     all_pairs(table.record_count),
-    pair => set.joins(pair.first, pair.second),
+    pair => set.is_in(:all, pair),
     pair => any rule in rules { joins(table, rule, pair) },
   )
 }
 
 internal proof fn set_has_the_batch(set: PairSet, table: KeyTable, rules: [Rule], position: Int) {
   require is_set_of(set, table, rules)
-  claim set.batch_list(position) == described_batch(table, rules, position)
+  claim set.list(:batch(position)) == described_batch(table, rules, position)
 
-  batch_is_a_filter(set, position, 0, 1)
+  list_is_a_filter(set, :batch(position), 0, 1)
 
   filter_same(
     all_pairs(table.record_count),
-    pair => set.joins_first_by(position, pair),
+    pair => set.is_in(:batch(position), pair),
     pair => joins_first(table, rules, position, pair),
   )
 }

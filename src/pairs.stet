@@ -172,6 +172,14 @@ pub spec fn is_within(pair: Pair, record_count: Int) -> Bool {
   pair.first < pair.second < record_count
 }
 
+pub spec fn is_rising(pairs: [Pair]) -> Bool {
+  every later, b in pairs {
+    every a in pairs[..later] {
+      a.first < b.first or (a.first == b.first and a.second < b.second)
+    }
+  }
+}
+
 // Every two records, in order.
 pub spec fn all_pairs(record_count: Size) -> [Pair] { all_pairs_from(record_count, 0, 1) }
 
@@ -191,88 +199,73 @@ spec fn all_pairs_from(record_count: Size, first: Int, second: Int) -> [Pair] {
   [Pair { first, second }] + all_pairs_from(record_count, first, second + 1)
 }
 
-internal proof fn list_is_a_filter(set: PairSet, first: Int, second: Int) {
-  require 0 <= first < second
-  claim set.list_from(first, second) == all_pairs_from(set.record_count, first, second)
-    .filter(pair => set.joins(pair.first, pair.second))
-  decreases (set.record_count - first, set.record_count - second)
+// Whether the grouping in this position is the earliest that brings the pair together.
+internal spec fn PairSet.joins_first_by(self, at: Int, pair: Pair) -> Bool {
+  @joins_by(at, pair) and every earlier in 0..at { not @joins_by(earlier, pair) }
+}
 
-  if first >= set.record_count { return }
-  if second >= set.record_count {
-    list_is_a_filter(set, first + 1, first + 2)
-  } else {
-    list_is_a_filter(set, first, second + 1)
+// Which of a set's pairs an iterator gives: all of them, or the batch of one grouping.
+internal spec type Scope = all | batch(Int)
+
+internal spec fn PairSet.is_in(self, scope: Scope, pair: Pair) -> Bool {
+  match scope {
+    :all => pair.first < pair.second and @joins(pair.first, pair.second)
+    :batch(at) => @joins_first_by(at, pair)
   }
 }
 
-// All of the set's pairs, in order.
-internal spec fn PairSet.list(self) -> [Pair] { @list_from(0, 1) }
+// The scope's pairs, in order.
+internal spec fn PairSet.list(self, scope: Scope) -> [Pair] { @list_from(scope, 0, 1) }
 
-// The set's pairs from (first, second) on, as found by trying every two records.
-spec fn PairSet.list_from(self, first: Int, second: Int) -> [Pair] {
+// The scope's pairs from (first, second) on, as found by trying every two records.
+spec fn PairSet.list_from(self, scope: Scope, first: Size, second: Int) -> [Pair] {
+  require first < second
   decreases (@record_count - first, @record_count - second)
 
   if first >= @record_count { return [] }
-  if second >= @record_count { return @list_from(first + 1, first + 2) }
-  rest = @list_from(first, second + 1)
-  if @joins(first, second) { [Pair { first, second }] + rest } else { rest }
+  if second >= @record_count { return @list_from(scope, first + 1, first + 2) }
+  rest = @list_from(scope, first, second + 1)
+  if @is_in(scope, Pair { first, second }) { [Pair { first, second }] + rest } else { rest }
 }
 
-// The list has just the pairs that the set joins, each with its lower record first, in strictly
-// rising order.
-internal proof fn list_is_exact(set: PairSet) {
-  claim every pair: Pair {
-    set.list().has(pair) == (pair.first < pair.second and set.joins(pair.first, pair.second))
-  }
-
-  claim is_rising(set.list())
-
-  list_from_is_exact(set, 0, 1)
-}
-
-pub spec fn is_rising(pairs: [Pair]) -> Bool {
-  every later, b in pairs {
-    every a in pairs[..later] {
-      a.first < b.first or (a.first == b.first and a.second < b.second)
-    }
-  }
-}
-
-proof fn list_from_is_exact(set: PairSet, first: Int, second: Int) {
-  require 0 <= first < second
-  claim every pair: Pair {
-    set.list_from(first, second).has(pair)
-      == (pair.first < pair.second
-        and set.joins(pair.first, pair.second)
-        and (first < pair.first or (first == pair.first and second <= pair.second)))
-  }
-
-  claim is_rising(set.list_from(first, second))
+internal proof fn list_is_a_filter(set: PairSet, scope: Scope, first: Size, second: Int) {
+  require first < second
+  claim set.list_from(scope, first, second)
+    == all_pairs_from(set.record_count, first, second).filter(pair => set.is_in(scope, pair))
   decreases (set.record_count - first, set.record_count - second)
 
   if first >= set.record_count { return }
   if second >= set.record_count {
-    list_from_is_exact(set, first + 1, first + 2)
+    list_is_a_filter(set, scope, first + 1, first + 2)
   } else {
-    list_from_is_exact(set, first, second + 1)
+    list_is_a_filter(set, scope, first, second + 1)
   }
 }
 
-proof fn skips_strangers(set: PairSet, first: Int, start: Int, end: Int) {
-  require first < set.record_count, start <= end <= set.record_count
-  require every other in start..end { not set.joins(first, other) }
-  claim set.list_from(first, start) == set.list_from(first, end)
+// The list has just the scope's pairs, in strictly rising order.
+internal proof fn list_is_exact(set: PairSet, scope: Scope) {
+  claim every pair: Pair { set.list(scope).has(pair) == set.is_in(scope, pair) }
+  claim is_rising(set.list(scope))
+
+  list_is_a_filter(set, scope, 0, 1)
+}
+
+// An iterator may jump over the records that aren't paired with `first`.
+proof fn skips_strangers(set: PairSet, scope: Scope, first: Size, start: Int, end: Int) {
+  require first < start <= end <= set.record_count
+  require every second in start..end { not set.is_in(scope, Pair { first, second }) }
+  claim set.list_from(scope, first, start) == set.list_from(scope, first, end)
   decreases end - start
 
-  if start < end { skips_strangers(set, first, start + 1, end) }
+  if start < end { skips_strangers(set, scope, first, start + 1, end) }
 }
 
 // Returns the number of pairs, or gives up with none as soon as there are more than `limit`.
 internal fn PairSet.count_up_to(self, limit: Size) -> Size? {
   claim if result is some(count) {
-    count == @list().size and count <= limit
+    count == @list(:all).size and count <= limit
   } else {
-    @list().size > limit
+    @list(:all).size > limit
   }
 
   var count: Size = 0
@@ -333,8 +326,7 @@ pub type Pairs {
   passed: ProofOnly<Int>,
 }
   claim @partners.size == @set.groupings.size
-  claim @first < @set.record_count or @set.record_count == 0
-  claim if @set.record_count > 0 { @first <= @passed < @set.record_count }
+  claim @first <= @passed < max(@set.record_count, 1)
   claim if @set.record_count > 0 {
     every at, grouping in @set.groupings {
       is_next_partner(grouping.leaders, @set.sources, @first, @passed, @partners[at])
@@ -342,10 +334,10 @@ pub type Pairs {
   }
 
 // The pairs that are still to come.
-pub spec fn Pairs.remaining(self) -> [Pair] { @set.list_from(@first, @passed + 1) }
+pub spec fn Pairs.remaining(self) -> [Pair] { @set.list_from(:all, @first, @passed + 1) }
 
 internal fn PairSet.pairs(self) -> Pairs {
-  claim result.remaining() == @list()
+  claim result.remaining() == @list(:all)
 
   partners = @groupings.map(grouping => {
     if @record_count == 0 { 0 } else { grouping.partner_after(@sources, 0, 0) }
@@ -378,12 +370,12 @@ fn Pairs.next_partner(edit self) -> Size? {
   claim if result is some(second) {
     (old self).remaining() == [Pair { first: @first, second }] + @remaining()
   } else {
-    identical(self, old self) and @remaining() == @set.list_from(@first + 1, @first + 2)
+    identical(self, old self) and @remaining() == @set.list_from(:all, @first + 1, @first + 2)
   }
 
   second = @partners.min() else @set.record_count
-  prove if @set.record_count > 0 { @remaining() == @set.list_from(@first, second) } by {
-    skips_strangers(@set, @first, @passed + 1, second)
+  prove if @set.record_count > 0 { @remaining() == @set.list_from(:all, @first, second) } by {
+    skips_strangers(@set, :all, @first, @passed + 1, second)
   }
 
   if second >= @set.record_count { return none }
@@ -416,54 +408,6 @@ fn Pairs.move_to(edit self, first: Size) {
 
   @first = first
   @passed = proof_only(first)
-}
-
-// Whether the grouping in this position is the earliest that brings the pair together.
-internal spec fn PairSet.joins_first_by(self, at: Int, pair: Pair) -> Bool {
-  @joins_by(at, pair) and every earlier in 0..at { not @joins_by(earlier, pair) }
-}
-
-// Those pairs, in order.
-internal spec fn PairSet.batch_list(self, at: Int) -> [Pair] { @batch_from(at, 0, 1) }
-
-spec fn PairSet.batch_from(self, at: Int, first: Size, second: Int) -> [Pair] {
-  require first < second
-  decreases (@record_count - first, @record_count - second)
-
-  if first >= @record_count { return [] }
-  if second >= @record_count { return @batch_from(at, first + 1, first + 2) }
-  rest = @batch_from(at, first, second + 1)
-  if @joins_first_by(at, Pair { first, second }) { [Pair { first, second }] + rest } else { rest }
-}
-
-internal proof fn batch_is_a_filter(set: PairSet, at: Int, first: Size, second: Int) {
-  require first < second
-  claim set.batch_from(at, first, second)
-    == all_pairs_from(set.record_count, first, second).filter(pair => set.joins_first_by(at, pair))
-  decreases (set.record_count - first, set.record_count - second)
-
-  if first >= set.record_count { return }
-  if second >= set.record_count {
-    batch_is_a_filter(set, at, first + 1, first + 2)
-  } else {
-    batch_is_a_filter(set, at, first, second + 1)
-  }
-}
-
-internal proof fn batch_is_exact(set: PairSet, at: Int) {
-  claim every pair: Pair { set.batch_list(at).has(pair) == set.joins_first_by(at, pair) }
-  claim is_rising(set.batch_list(at))
-
-  batch_is_a_filter(set, at, 0, 1)
-}
-
-proof fn batch_skips_strangers(set: PairSet, at: Int, first: Size, start: Int, end: Int) {
-  require first < start <= end <= set.record_count
-  require every second in start..end { not set.joins_by(at, Pair { first, second }) }
-  claim set.batch_from(at, first, start) == set.batch_from(at, first, end)
-  decreases end - start
-
-  if start < end { batch_skips_strangers(set, at, first, start + 1, end) }
 }
 
 // An iterator over the pairs that one rule makes and no earlier rule does, in order of `first` and
@@ -509,11 +453,11 @@ spec fn is_on_the_way(
 }
 
 // The pairs that are still to come.
-pub spec fn Batch.remaining(self) -> [Pair] { @set.batch_from(@at, @first, @passed + 1) }
+pub spec fn Batch.remaining(self) -> [Pair] { @set.list_from(:batch(@at), @first, @passed + 1) }
 
 internal fn PairSet.batch(self, at: Size) -> Batch {
   require at < @groupings.size
-  claim result.remaining() == @batch_list(at)
+  claim result.remaining() == @list(:batch(at))
 
   Batch { set: self, at, first: 0, passed: 0, reached: List<Size>.filled(at, 0) }
 }
@@ -531,7 +475,7 @@ pub Batch is Iterator {
       decreases (@set.record_count - @first, @set.record_count - @passed)
 
       second = @set.groupings[@at].partner_after(@set.sources, @first, @passed)
-      proof batch_skips_strangers(@set, @at, @first, @passed + 1, second)
+      proof skips_strangers(@set, :batch(@at), @first, @passed + 1, second)
       if second == @set.record_count {
         @move_to(@first + 1)
       } else if not @is_paired_earlier(second) {

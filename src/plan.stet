@@ -9,7 +9,7 @@ import ./meaning {
   blocks_are_in_the_table, has_keys_of, is_set_of, described_batch, described_pairs,
   set_has_the_batch, set_has_the_pairs,
 }
-import ./pairs { Batch, Pair, PairSet, Pairs, batch_is_exact, is_rising, list_is_exact }
+import ./pairs { Batch, Pair, PairSet, Pairs, is_rising, list_is_exact }
 import ./rules { Rule }
 
 // A plan keeps what it needs to produce its pairs, so it can outlive the KeyTable.
@@ -26,25 +26,25 @@ pub type Plan {
   pub readonly missed: List<Pair>,
   set: PairSet,
 }
-  claim @pair_count == @set.list().size and @pair_count <= @budget
+  claim @pair_count == @set.list(:all).size and @pair_count <= @budget
   claim is_rising(@missed)
   claim @set.size() == @rules.size
 
 // Whether `missed` has just those of the known matches that `pairs` doesn't give.
 pub spec fn Plan.reports_misses_of(self, known: [Pair]) -> Bool {
   every pair: Pair {
-    @missed.has(pair) == (matches.is_known(known, pair) and not @set.list().has(pair))
+    @missed.has(pair) == (matches.is_known(known, pair) and not @set.list(:all).has(pair))
   }
 }
 
 // Whether `pairs` gives just the pairs that `rules` describe for this table, and the plan knows
 // which rules make each.
 pub spec fn Plan.follows_its_rules(self, table: KeyTable) -> Bool {
-  @set.list() == described_pairs(table, @rules) and is_set_of(@set, table, @rules)
+  @set.list(:all) == described_pairs(table, @rules) and is_set_of(@set, table, @rules)
 }
 
 // The pairs that `batch` gives for this position.
-pub spec fn Plan.batch_list(self, position: Int) -> [Pair] { @set.batch_list(position) }
+pub spec fn Plan.batch_list(self, position: Int) -> [Pair] { @set.list(:batch(position)) }
 
 internal proof fn batch_is_as_described(plan: Plan, table: KeyTable, position: Int) {
   require plan.follows_its_rules(table)
@@ -121,7 +121,7 @@ pub fn Plan.from_rules(table: KeyTable, known: [Pair], budget: Size, rules: [Rul
 
   proof set_has_the_pairs(set, table, rules)
   pair_count = set.count_up_to(budget) else fail :over_budget(budget)
-  proof list_is_exact(set)
+  proof list_is_exact(set, :all)
   missed = known_matches.filter(pair => not set.has(pair.first, pair.second))
   Plan { rules, summaries, budget, pair_count, known_count: known_matches.size, missed, set }
 }
@@ -137,13 +137,13 @@ fn summarize(blocks: Blocks, known: [Pair], table: KeyTable) -> RuleSummary {
 
 // Returns an iterator over the pairs that are worth comparing. It works them out as it goes.
 pub fn Plan.pairs(self) -> Pairs {
-  claim result.remaining() == @set.list() and is_rising(result.remaining())
+  claim result.remaining() == @set.list(:all) and is_rising(result.remaining())
   claim every pair: Pair {
     result.remaining().has(pair)
       == (pair.first < pair.second and @has_pair(pair.first, pair.second))
   }
 
-  proof list_is_exact(@set)
+  proof list_is_exact(@set, :all)
   @set.pairs()
 }
 
@@ -162,7 +162,7 @@ pub fn Plan.batch(self, position: Int) -> Batch fails NoSuchRule {
     }
   }
 
-  proof batch_is_exact(@set, position)
+  proof list_is_exact(@set, :batch(position))
   if not (0 <= position < @rules.size) { fail NoSuchRule { position, rule_count: @rules.size } }
   @set.batch(position)
 }
