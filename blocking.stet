@@ -5,18 +5,20 @@ pub module
 // Without this, a loop whose `decreases` is wrong would still pass `stet prove`.
 must terminate
 
+import ./src/batch
 import ./src/errors
 import ./src/goal
 import ./src/keys
 import ./src/pairs
 import ./src/plan
 import ./src/rules
+import ./src/stream
 
 pub type KeyTable = keys.KeyTable
 pub type DuplicateKey = keys.DuplicateKey
 pub type Pair = pairs.Pair
-pub type Pairs = pairs.Pairs
-pub type Batch = pairs.Batch
+pub type Pairs = stream.Pairs
+pub type Batch = batch.Batch
 pub type Rule = rules.Rule
 pub type Split = rules.Split
 pub type BlockSize = rules.BlockSize

@@ -7,6 +7,7 @@ import ./keys { missing }
 import ./pairs { Pair, PairSet }
 import ./rules { BlockSize }
 import ./sources { PairCounter, Sources }
+import ./stream { Pairs }
 
 // Some blocks that could be cut and then added to `set`.
 internal type Cuts {
@@ -54,7 +55,7 @@ internal fn Cuts.new(uncut: Blocks, set: PairSet, needed: [Pair]) -> Cuts {
     lines[a.line].needed.push((a.place, b.place))
   }
 
-  for pair in set.pairs() {
+  for pair in Pairs.new(set) {
     if seats[pair.first] is some(a) and seats[pair.second] is some(b) and a.line == b.line {
       edit line = lines[a.line]
       line.new_by_distance[(a.place - b.place).abs()] -= 1

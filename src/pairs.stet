@@ -1,8 +1,4 @@
-// The pairs that some rules' blocks bring together, and an iterator that gives each of them once.
-//
-// No pair is stored. Each rule links a record to the next one in its block, and the iterator merges
-// those chains, which puts the pairs in order and makes the repeats meet. A second link jumps over
-// the records of one source, so the pairs within it take no time.
+// The pairs that some rules' blocks bring together.
 import ./blocks { Blocks }
 import ./counting {
   are_outsiders, counts_one_more_record, new_count, new_count_before, outsiders_are_enough,
@@ -10,6 +6,7 @@ import ./counting {
 }
 import ./keys { missing }
 import ./sources { Sources }
+import ./stream { Pairs }
 
 // Two records, by their positions. In every pair that this package returns, `first < second`.
 pub data Pair { first: Size, second: Size }
@@ -21,7 +18,7 @@ pub Pair is Shown {
 // One rule's blocks, arranged for looking up by record.
 internal type Grouping {
   // The first record of each record's block. One that's in no block leads itself.
-  leaders: List<Size>,
+  internal readonly leaders: List<Size>,
   // The next record in each record's block, or the number of records if there's none.
   successors: List<Size>,
   // The same, but passing over the record's own source. It's empty if no record has a source.
@@ -39,7 +36,7 @@ spec fn is_next(leaders: [Size], record: Int, after: Int, next: Int) -> Bool {
 }
 
 // The same, among the records that aren't of `record`'s source.
-spec fn is_next_partner(
+internal spec fn is_next_partner(
   leaders: [Size],
   sources: Sources,
   record: Int,
@@ -91,7 +88,7 @@ internal fn Grouping.new(blocks: Blocks, record_count: Size, sources: Sources) -
 
 // Returns the next record to pair with `first`, or the number of records if there's none. `after`
 // is in its block.
-fn Grouping.partner_after(self, sources: Sources, first: Size, after: Size) -> Size {
+internal fn Grouping.partner_after(self, sources: Sources, first: Size, after: Size) -> Size {
   next = @successors[after]
   if next < @skips.size and sources.is_shared(first, next) { @skips[next] } else { next }
 }
@@ -101,7 +98,7 @@ fn Grouping.partner_after(self, sources: Sources, first: Size, after: Size) -> S
 internal type PairSet {
   internal readonly record_count: Size,
   internal readonly sources: Sources,
-  groupings: List<Grouping>,
+  internal readonly groupings: List<Grouping>,
 }
   claim every grouping in @groupings { grouping.fits(@record_count, @sources) }
 
@@ -218,7 +215,7 @@ internal spec fn PairSet.is_in(self, scope: Scope, pair: Pair) -> Bool {
 internal spec fn PairSet.list(self, scope: Scope) -> [Pair] { @list_from(scope, 0, 1) }
 
 // The scope's pairs from (first, second) on, as found by trying every two records.
-spec fn PairSet.list_from(self, scope: Scope, first: Size, second: Int) -> [Pair] {
+internal spec fn PairSet.list_from(self, scope: Scope, first: Size, second: Int) -> [Pair] {
   require first < second
   decreases (@record_count - first, @record_count - second)
 
@@ -251,7 +248,7 @@ internal proof fn list_is_exact(set: PairSet, scope: Scope) {
 }
 
 // An iterator may jump over the records that aren't paired with `first`.
-proof fn skips_strangers(set: PairSet, scope: Scope, first: Size, start: Int, end: Int) {
+internal proof fn skips_strangers(set: PairSet, scope: Scope, first: Size, start: Int, end: Int) {
   require first < start <= end <= set.record_count
   require every second in start..end { not set.is_in(scope, Pair { first, second }) }
   claim set.list_from(scope, first, start) == set.list_from(scope, first, end)
@@ -269,7 +266,7 @@ internal fn PairSet.count_up_to(self, limit: Size) -> Size? {
   }
 
   var count: Size = 0
-  for _ in @pairs() {
+  for _ in Pairs.new(self) {
     if count == limit { return none }
     count += 1
   }
@@ -313,210 +310,4 @@ internal fn PairSet.count_new(self, blocks: Blocks, limit: Size) -> Size? {
   }
 
   count
-}
-
-// An iterator over candidate pairs, in order of `first` and then of `second`.
-pub type Pairs {
-  set: read PairSet,
-  first: Size,
-  // For each grouping, the next record to pair with `first`, or the number of records if there's
-  // none.
-  partners: List<Size>,
-  // The last record that was paired with `first`, or `first` itself.
-  passed: ProofOnly<Int>,
-}
-  claim @partners.size == @set.groupings.size
-  claim @first <= @passed < max(@set.record_count, 1)
-  claim if @set.record_count > 0 {
-    every at, grouping in @set.groupings {
-      is_next_partner(grouping.leaders, @set.sources, @first, @passed, @partners[at])
-    }
-  }
-
-// The pairs that are still to come.
-pub spec fn Pairs.remaining(self) -> [Pair] { @set.list_from(:all, @first, @passed + 1) }
-
-internal fn PairSet.pairs(self) -> Pairs {
-  claim result.remaining() == @list(:all)
-
-  partners = @groupings.map(grouping => {
-    if @record_count == 0 { 0 } else { grouping.partner_after(@sources, 0, 0) }
-  })
-
-  Pairs { set: self, first: 0, partners, passed: proof_only(0) }
-}
-
-pub Pairs is Iterator {
-  fn next(edit self) -> Pair? {
-    claim if result is some(pair) {
-      (old self).remaining() == [pair] + @remaining()
-    } else {
-      (old self).remaining().is_empty() and @remaining().is_empty()
-    }
-
-    loop {
-      decreases @set.record_count - @first
-
-      if @next_partner() is some(second) { return Pair { first: @first, second } }
-      if @first + 1 >= @set.record_count { return none }
-      @move_to(@first + 1)
-    }
-  }
-}
-
-// Returns the next record to pair with `first`, and moves every grouping that has it past it.
-fn Pairs.next_partner(edit self) -> Size? {
-  claim @first == old @first and identical(@set, old @set)
-  claim if result is some(second) {
-    (old self).remaining() == [Pair { first: @first, second }] + @remaining()
-  } else {
-    identical(self, old self) and @remaining() == @set.list_from(:all, @first + 1, @first + 2)
-  }
-
-  second = @partners.min() else @set.record_count
-  prove if @set.record_count > 0 { @remaining() == @set.list_from(:all, @first, second) } by {
-    skips_strangers(@set, :all, @first, @passed + 1, second)
-  }
-
-  if second >= @set.record_count { return none }
-  prove @set.joins(@first, second)
-  spec before = @partners
-  for at, grouping in @set.groupings {
-    // The groupings that are done have all moved past `second`, which is why it can't come again.
-    invariant every done in 0..at {
-      is_next_partner(@set.groupings[done].leaders, @set.sources, @first, second, @partners[done])
-    }
-
-    invariant every later in at..before.size { @partners[later] == before[later] }
-
-    if @partners[at] == second {
-      @partners[at] = grouping.partner_after(@set.sources, @first, second)
-    }
-  }
-
-  @passed = proof_only(second)
-  second
-}
-
-fn Pairs.move_to(edit self, first: Size) {
-  require first < @set.record_count
-  claim @first == first and @passed == first and identical(@set, old @set)
-
-  for at, grouping in @set.groupings {
-    @partners[at] = grouping.partner_after(@set.sources, first, first)
-  }
-
-  @first = first
-  @passed = proof_only(first)
-}
-
-// An iterator over the pairs that one rule makes and no earlier rule does, in order of `first` and
-// then of `second`.
-pub type Batch {
-  set: read PairSet,
-  // The position of the rule's grouping.
-  at: Size,
-  // It's the number of records once the batch has ended.
-  first: Size,
-  // The last record that was tried with `first`, or `first` itself.
-  passed: Size,
-  // For each earlier grouping, the record that its chain from `first` has been followed to.
-  reached: List<Size>,
-}
-  claim @reached.size == @at and @at < @set.groupings.size
-  claim @first <= @passed <= @set.record_count
-  claim if @first < @set.record_count {
-    @passed < @set.record_count
-      and @set.groupings[@at].leaders[@passed] == @set.groupings[@at].leaders[@first]
-  }
-
-  claim if @first < @set.record_count {
-    every at, record in @reached {
-      is_on_the_way(@set.groupings[at].leaders, @set.sources, @first, @passed, record)
-    }
-  }
-
-// Whether `record` is in `first`'s block or is the number of records, and no partner of `first` has
-// been passed over between `after` and it.
-spec fn is_on_the_way(
-  leaders: [Size],
-  sources: Sources,
-  first: Int,
-  after: Int,
-  record: Int,
-) -> Bool {
-  0 <= first <= record <= leaders.size
-    and (record == leaders.size or leaders[record] == leaders[first])
-    and every other in max(first, after) + 1..record {
-      leaders[other] != leaders[first] or sources.is_shared(first, other)
-    }
-}
-
-// The pairs that are still to come.
-pub spec fn Batch.remaining(self) -> [Pair] { @set.list_from(:batch(@at), @first, @passed + 1) }
-
-internal fn PairSet.batch(self, at: Size) -> Batch {
-  require at < @groupings.size
-  claim result.remaining() == @list(:batch(at))
-
-  Batch { set: self, at, first: 0, passed: 0, reached: List<Size>.filled(at, 0) }
-}
-
-pub Batch is Iterator {
-  fn next(edit self) -> Pair? {
-    claim if result is some(pair) {
-      (old self).remaining() == [pair] + @remaining()
-    } else {
-      (old self).remaining().is_empty() and @remaining().is_empty()
-    }
-
-    while @first < @set.record_count {
-      invariant @remaining() == (old self).remaining()
-      decreases (@set.record_count - @first, @set.record_count - @passed)
-
-      second = @set.groupings[@at].partner_after(@set.sources, @first, @passed)
-      proof skips_strangers(@set, :batch(@at), @first, @passed + 1, second)
-      if second == @set.record_count {
-        @move_to(@first + 1)
-      } else if not @is_paired_earlier(second) {
-        return Pair { first: @first, second }
-      }
-    }
-
-    none
-  }
-}
-
-// Moves on to `second`, and returns whether an earlier grouping pairs it with `first`. This follows
-// only links that the whole stream does. Comparing leaders took several times as long as that
-// stream, for a plan of many rules.
-fn Batch.is_paired_earlier(edit self, second: Size) -> Bool {
-  proved require @set.joins_by(@at, Pair { first: @first, second }) and @passed < second
-  claim @first == old @first and @passed == second and @at == old @at and identical(@set, old @set)
-  claim result != @set.joins_first_by(@at, Pair { first: @first, second })
-
-  @passed = second
-  for at, edit record in @reached {
-    invariant every done in 0..at { not @set.joins_by(done, Pair { first: @first, second }) }
-
-    while record < second {
-      invariant is_on_the_way(@set.groupings[at].leaders, @set.sources, @first, second - 1, record)
-      decreases second - record
-
-      record = @set.groupings[at].partner_after(@set.sources, @first, record)
-    }
-
-    if record == second { return true }
-  }
-
-  false
-}
-
-fn Batch.move_to(edit self, first: Size) {
-  require first <= @set.record_count
-  claim @first == first and @passed == first and @at == old @at and identical(@set, old @set)
-
-  @first = first
-  @passed = first
-  for edit record in @reached { record = first }
 }

@@ -7,7 +7,9 @@ fn set_of(rows: [Str]) -> PairSet {
   set
 }
 
-fn tuples(set: PairSet) -> List<(Size, Size)> { set.pairs().map(pair => (pair.first, pair.second)) }
+fn tuples(set: PairSet) -> List<(Size, Size)> {
+  Pairs.new(set).map(pair => (pair.first, pair.second))
+}
 
 test "a pair that several rules bring together comes once" {
   set = set_of(["x1p", "y1q", "x1p", "y2-", "z2-"])
@@ -21,15 +23,15 @@ test "a set has a pair in either order, but no record with itself or with one th
 }
 
 test "without records or without rules there are no pairs" {
-  expect PairSet.new(each(0, 1, 5), no_sources).pairs().count() == 0
+  expect Pairs.new(PairSet.new(each(0, 1, 5), no_sources)).count() == 0
   var set = PairSet.new(0, no_sources)
   set.add(Blocks.of_all(0))
-  expect set.pairs().count() == 0
+  expect Pairs.new(set).count() == 0
 }
 
 test "an iterator that has ended stays ended" {
   set = set_of(["x", "x"])
-  var pairs = set.pairs()
+  var pairs = Pairs.new(set)
   expect pairs.next() == Pair { first: 0, second: 1 }
   expect pairs.next() is none and pairs.next() is none
 }

@@ -1,4 +1,5 @@
 // Some rules, applied to some records.
+import ./batch { Batch }
 import ./blocks { Blocks }
 import ./errors { NoSuchRule, PlanError }
 import ./goal { Goal, Options }
@@ -9,8 +10,9 @@ import ./meaning {
   blocks_are_in_the_table, has_keys_of, is_set_of, described_batch, described_pairs,
   set_has_the_batch, set_has_the_pairs,
 }
-import ./pairs { Batch, Pair, PairSet, Pairs, is_rising, list_is_exact }
+import ./pairs { Pair, PairSet, is_rising, list_is_exact }
 import ./rules { Rule }
+import ./stream { Pairs }
 
 // A plan keeps what it needs to produce its pairs, so it can outlive the KeyTable.
 pub type Plan {
@@ -144,7 +146,7 @@ pub fn Plan.pairs(self) -> Pairs {
   }
 
   proof list_is_exact(@set, :all)
-  @set.pairs()
+  Pairs.new(@set)
 }
 
 // Returns an iterator over the pairs of the rule at this position, counting from 0. A pair that
@@ -164,7 +166,7 @@ pub fn Plan.batch(self, position: Int) -> Batch fails NoSuchRule {
 
   proof list_is_exact(@set, :batch(position))
   if not (0 <= position < @rules.size) { fail NoSuchRule { position, rule_count: @rules.size } }
-  @set.batch(position)
+  Batch.new(@set, position)
 }
 
 // Returns exactly how many pairs that batch gives. It counts them on each call.
