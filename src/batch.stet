@@ -2,7 +2,8 @@
 //
 // The iterator follows one grouping's chains, and leaves out a pair if an earlier grouping's chain
 // reaches it too.
-import ./pairs { Pair, PairSet, skips_strangers }
+import ./pair_set { PairSet, skips_strangers }
+import ./pairs { Pair }
 import ./sources { Sources }
 
 // An iterator over the pairs that one rule makes and no earlier rule does, in order of `first` and

@@ -4,7 +4,8 @@ import ./keys { KeyTable, missing }
 import ./meaning {
   block_of, blocks_are_in_the_table, is_set_of, joins, described_pairs, set_has_the_pairs,
 }
-import ./pairs { Pair, PairSet, all_pairs, list_is_exact }
+import ./pair_set { PairSet, list_is_exact }
+import ./pairs { Pair, all_pairs }
 import ./partition { block_in, is_partition, one_more_block, rises }
 import ./rules { Rule }
 import ./sources { Sources }

@@ -4,7 +4,8 @@
 // thousand sizes. So what doesn't depend on the limit is worked out once.
 import ./blocks { Blocks }
 import ./keys { missing }
-import ./pairs { Pair, PairSet }
+import ./pair_set { PairSet }
+import ./pairs { Pair }
 import ./rules { BlockSize }
 import ./sources { PairCounter, Sources }
 import ./stream { Pairs }

@@ -2,7 +2,8 @@
 // code that forms blocks is proved to agree with it.
 import ./dealing { cut_with }
 import ./keys { KeyTable }
-import ./pairs { Pair, PairSet, all_pairs, list_is_a_filter }
+import ./pair_set { PairSet, list_is_a_filter }
+import ./pairs { Pair, all_pairs }
 import ./partition { everyone_with, rises }
 import ./rules { Rule }
 

@@ -10,7 +10,8 @@ import ./meaning {
   blocks_are_in_the_table, has_keys_of, is_set_of, described_batch, described_pairs,
   set_has_the_batch, set_has_the_pairs,
 }
-import ./pairs { Pair, PairSet, is_rising, list_is_exact }
+import ./pair_set { PairSet, list_is_exact }
+import ./pairs { Pair, is_rising }
 import ./rules { Rule }
 import ./stream { Pairs }
 

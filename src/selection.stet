@@ -9,7 +9,7 @@ import ./counting { rule_adds_its_new_pairs }
 import ./goal { Goal }
 import ./loosening { tightness, total_tightness }
 import ./meaning { block_of, blocks_are_in_the_table, has_keys_of, is_set_of, described_pairs }
-import ./pairs { PairSet }
+import ./pair_set { PairSet }
 import ./rules { Rule }
 
 internal type Selection {

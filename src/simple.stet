@@ -9,7 +9,8 @@ import ./candidates { Candidate, are_allowed, lowest_limits }
 import ./goal { Goal }
 import ./keys { Column, missing }
 import ./matches
-import ./pairs { Pair, PairSet }
+import ./pair_set { PairSet }
+import ./pairs { Pair }
 import ./rules { Rule, Split }
 
 // Room for one more rule, in a plan that has the pairs of `set` and `spare` more in its budget.

@@ -2,7 +2,9 @@
 //
 // Each grouping links a record to the next one in its block. The iterator merges those chains,
 // which puts the pairs in order and makes the repeats meet.
-import ./pairs { Pair, PairSet, is_next_partner, skips_strangers }
+import ./grouping { is_next_partner }
+import ./pair_set { PairSet, skips_strangers }
+import ./pairs { Pair }
 
 // An iterator over candidate pairs, in order of `first` and then of `second`.
 pub type Pairs {
