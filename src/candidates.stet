@@ -1,6 +1,7 @@
 // Lists the rules that a plan could use, with what each would find and cost.
 import bitset { BitSet }
 import ./blocks { Blocks }
+import ./combinations { Combination }
 import ./goal { Goal, is_under }
 import ./keys { Column }
 import ./matches
@@ -51,8 +52,7 @@ internal const lowest_limits: List<BlockSize> = [8, 4, 2]
 internal fn list(goal: Goal) -> List<Candidate> {
   claim are_allowed(result, goal)
 
-  var candidates = List<Candidate>()
-  add_combinations(goal, [], 0, Blocks.of_all(goal.table.record_count), edit candidates)
+  var candidates = combinations.collect(goal, goal.known, add_combination)
   candidates.sort_by(candidate => complexity(candidate.rule))
   candidates
 }
@@ -62,43 +62,28 @@ fn complexity(rule: Rule) -> (Bool, Int, Int) {
   (rule.max_block_size is not none, rule.keys.size + split_count, split_count)
 }
 
-// Adds the rules that combine `keys`, which made `blocks`, with columns from `first_column` on.
-fn add_combinations(
+// Adds the rules that have a combination's keys, and returns whether more keys are worth trying.
+fn add_combination(
   goal: Goal,
-  keys: [Text],
-  first_column: Size,
-  blocks: Blocks,
+  combination: Combination,
+  shorter: Combination,
   edit candidates: List<Candidate>,
-) {
-  proved require every name in keys { goal.table.has_key(name) }
-  proved require keys.size < goal.options.max_keys_per_rule
-  proved require are_allowed(candidates, goal)
+) -> Bool {
+  proved require combination.is_allowed(goal) and are_allowed(candidates, goal)
   claim are_allowed(candidates, goal)
-  decreases goal.table.columns.size - first_column
 
+  // A key that changes no pair would only make the rule longer.
   sources = goal.table.sources
-  for at in first_column..goal.table.columns.size {
-    column = goal.table.columns[at]
-    narrowed = blocks.split(column)
-
-    // A key that changes no pair would only make the rule longer.
-    if not keys.is_empty() and narrowed.pair_count(sources) == blocks.pair_count(sources) {
-      continue
-    }
-
-    // More keys can't bring a match back.
-    if matches.found_in(narrowed, goal.known, goal.table.record_count).is_empty() { continue }
-
-    combined = keys + [column.name]
-    for lowest in lowest_limits {
-      if add_limits(goal, combined, narrowed, lowest, edit candidates) { break }
-    }
-
-    if combined.size < goal.options.max_keys_per_rule {
-      // allow(deep-input): it goes one level deep for each key in a rule.
-      add_combinations(goal, combined, at + 1, narrowed, edit candidates)
-    }
+  if not shorter.keys.is_empty()
+      and combination.blocks.pair_count(sources) == shorter.blocks.pair_count(sources) {
+    return false
   }
+
+  for lowest in lowest_limits {
+    if add_limits(goal, combination.keys, combination.blocks, lowest, edit candidates) { break }
+  }
+
+  true
 }
 
 // Adds the rules that have these keys, with ever higher limits on their blocks until one costs too

@@ -2,6 +2,7 @@
 import bitset { BitSet }
 import ./blocks { Blocks }
 import ./errors { PlanError }
+import ./keys { Column }
 import ./pairs { Pair, is_rising }
 import ./sources { Sources }
 
@@ -44,6 +45,11 @@ fn lower_first(pair: Pair) -> Pair {
 // Leaves out the matches within a source, which no rule can find.
 internal fn findable(known: [Pair], sources: Sources) -> List<Pair> {
   known.filter(pair => not sources.is_shared(pair.first, pair.second))
+}
+
+// Keeps the matches whose records both have this key, with the same value.
+internal fn agreeing(column: Column, known: [Pair]) -> List<Pair> {
+  known.filter(pair => column.agrees(pair.first, pair.second))
 }
 
 // Returns the positions in `known` of the matches that share a block.

@@ -6,7 +6,7 @@ import ./candidates { Candidate, are_allowed }
 import ./goal { Goal }
 import ./loosening { loosen_each, total_tightness }
 import ./selection { Selection }
-import ./simple { Room }
+import ./simple
 
 // Simple rules and whole blocks compete for what's left of the budget, and either can find known
 // matches. So each is tried first, and whole blocks win a tie.
@@ -69,8 +69,7 @@ fn retry_with_simple_rules(edit selection: Selection, choices: [Candidate], goal
   for _ in 0..goal.known.size {
     if selection.chosen.size == goal.options.max_rules { return }
 
-    room = Room { goal, set: selection.set, spare: goal.budget - selection.pair_count }
-    useful = room.useful_rules(selection.found())
+    useful = simple.useful_rules(selection, goal)
     if useful.is_empty() { return }
     add_and_loosen(edit selection, choices + useful, goal)
   }
