@@ -45,7 +45,7 @@ const sample_size = 256
 
 // A block of up to 8 is cheap and may well be all duplicates, so splitting it fits the known
 // matches at the cost of unknown ones. A lower limit is tried only if the one before it is over the
-// budget.
+// budget, and loosening later raises a split back through these limits if it can.
 internal const lowest_limits: List<BlockSize> = [8, 4, 2]
 
 // Returns the candidates with the simplest first, so that those win ties.

@@ -5,14 +5,18 @@
 // budget to itself. Another way may fit beside the other rules, or keep a match that it loses.
 import bitset { BitSet }
 import ./blocks { Blocks }
-import ./candidates { Candidate, are_allowed, lowest_limits }
+import ./candidates { Candidate, are_allowed }
 import ./combinations { Combination }
 import ./goal { Goal }
 import ./keys { missing }
 import ./matches
 import ./pairs { Pair }
-import ./rules { Rule, Split }
+import ./rules { BlockSize, Rule, Split }
 import ./selection { Selection }
+
+// The limits at which a simple rule cuts or splits one key's blocks, lowest first. README.md
+// promises these.
+const simple_limits: List<BlockSize> = [2, 4, 8]
 
 // Returns the simple rules that fit beside a selection, and find a known match that it misses. It
 // leaves out those that subdivide no block, since `candidates` has a rule that finds as much in no
@@ -74,24 +78,21 @@ fn offer_subdivisions(
 
   // A split has all the pairs that it has at a lower limit, so once it's too dear it stays so.
   var too_dear = BitSet.new()
-  for limit in reverse lowest_limits {
+  for limit in simple_limits {
     oversized = blocks.larger_than(limit)
     if limit > (ceiling else limit) or oversized.count() == 0 { return }
 
-    _ = offer(
-      selection,
-      goal,
-      Rule { keys: [key], max_block_size: limit },
-      blocks,
-      at_stake,
-      edit useful,
-    )
+    cut = Rule { keys: [key], max_block_size: limit }
+    _ = offer(selection, goal, cut, blocks, at_stake, edit useful)
 
     are_all_oversized =
       matches.found_in(oversized, at_stake, goal.table.record_count).count() == at_stake.size
 
     for at, other in goal.table.columns {
       if other.name == key or too_dear.has(at) { continue }
+
+      // A split keeps a match only if its block is small enough to be left alone, or its records
+      // agree on the other key. If it can keep none, its blocks aren't worth the time to form.
       if are_all_oversized and matches.agreeing(other, at_stake).is_empty() { continue }
 
       // A key that all of their records lack wouldn't subdivide the blocks, but skip them.
@@ -99,10 +100,8 @@ fn offer_subdivisions(
 
       split = Split { above: limit, keys: [other.name] }
       rule = Rule { keys: [key], split, max_block_size: ceiling }
-      if offer(selection, goal, rule, blocks.split(other, limit), at_stake, edit useful)
-          is :too_dear {
-        too_dear.add(at)
-      }
+      verdict = offer(selection, goal, rule, blocks.split(other, limit), at_stake, edit useful)
+      if verdict is :too_dear { too_dear.add(at) }
     }
   }
 }
