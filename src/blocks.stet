@@ -7,6 +7,7 @@ import ./partition {
   adding_is_exact, block_in, everyone_with, first_records_name_blocks, is_layout, is_partition,
   one_more_block, rises, run_among, run_start, run_with, runs_are_in_order, with_block,
 }
+import ./runs
 import ./sources { PairCounter, Sources }
 import ./splitter { Splitter, parts_are_exact, with_parts }
 
@@ -195,17 +196,17 @@ internal fn Blocks.cut(self, limit: Size, sources: Sources) -> Blocks {
     result.around(record) == cut_with(@around(record), limit, sources, record)
   }
 
-  var runs = Blocks {}
+  var pieces = Blocks {}
   for at in 0..@count() {
     invariant every record: Size {
-      runs.around(record) == cut_with(block_in(@lists[..at], record), limit, sources, record)
+      pieces.around(record) == cut_with(block_in(@lists[..at], record), limit, sources, record)
     }
 
     proof one_more_block(@lists, at)
-    runs.add_cut(@block(at), limit, sources)
+    pieces.add_cut(@block(at), limit, sources)
   }
 
-  runs
+  pieces
 }
 
 fn Blocks.add_cut(edit self, block: [Size], limit: Size, sources: Sources) {
@@ -225,7 +226,7 @@ fn Blocks.add_cut(edit self, block: [Size], limit: Size, sources: Sources) {
 
   // Lists usually come one after the other, so runs in record order would seldom mix them.
   if sources.are_mixed_in(block) {
-    @deal(block, block.size.ceil_div(limit), sources)
+    @deal(block, runs.count_for(block.size, limit), sources)
   } else {
     @add_runs(block, limit)
   }
@@ -239,7 +240,7 @@ fn Blocks.add_runs(edit self, block: [Size], limit: Size) {
       == if block.has(record) { run_with(block, limit, record) } else { (old self).around(record) }
   }
 
-  count = block.size.ceil_div(limit)
+  count = runs.count_for(block.size, limit)
   for run in 0..count {
     invariant every record: Size {
       @around(record)
@@ -251,7 +252,7 @@ fn Blocks.add_runs(edit self, block: [Size], limit: Size) {
     }
 
     proof runs_are_in_order(block.size, count, run)
-    @add(block[run * block.size / count..(run + 1) * block.size / count])
+    @add(runs.in_order(block, count, run))
   }
 }
 
@@ -275,7 +276,7 @@ fn Blocks.deal(edit self, block: [Size], count: Size, sources: Sources) {
       dealt == dealt_from(line[..at], block, sources, count, run)
     }
 
-    hands[at % count].push(record)
+    hands[runs.dealt_at(at, count)].push(record)
   }
 
   for run, dealt in hands {

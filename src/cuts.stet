@@ -7,6 +7,7 @@ import ./keys { missing }
 import ./pair_set { PairSet }
 import ./pairs { Pair }
 import ./rules { BlockSize }
+import ./runs
 import ./sources { PairCounter, Sources }
 import ./stream { Pairs }
 
@@ -89,13 +90,17 @@ fn Cuts.count_oversized(self, limit: BlockSize) -> Size {
 // Whether a cut at this limit would keep every pair that's needed.
 internal fn Cuts.keep_needed(self, limit: BlockSize) -> Bool {
   @lines[..@count_oversized(limit)].all(line => {
-    run_count = line.records.size.ceil_div(limit)
+    run_count = runs.count_for(line.records.size, limit)
     line.needed.all(((a, b)) => line.run_at(a, run_count) == line.run_at(b, run_count))
   })
 }
 
 fn Line.run_at(self, place: Size, run_count: Int) -> Int {
-  if @is_dealt { place % run_count } else { ((place + 1) * run_count - 1) / @records.size }
+  if @is_dealt {
+    runs.dealt_at(place, run_count)
+  } else {
+    runs.in_order_at(place, @records.size, run_count)
+  }
 }
 
 // Whether the blocks, cut at this limit, would add at most `spare` pairs to the set.
@@ -103,7 +108,7 @@ internal fn Cuts.fit(edit self, limit: BlockSize, spare: Size) -> Bool {
   oversized = @count_oversized(limit)
   var cost = @whole_cost
   for edit line in @lines[..oversized] {
-    run_count = line.records.size.ceil_div(limit)
+    run_count = runs.count_for(line.records.size, limit)
     if line.price.run_count != run_count { line.price = line.quick_price(run_count) }
     cost -= line.whole_cost - line.price.cost
   }
@@ -140,7 +145,7 @@ fn Line.quick_price(self, run_count: Int) -> Price {
 fn Line.count_in_order(self, run_count: Int, set: PairSet) -> Int {
   var count = 0
   for at in 0..run_count {
-    run = @records[at * @records.size / run_count..(at + 1) * @records.size / run_count]
+    run = runs.in_order(@records, run_count, at)
     for place, record in run {
       count += run[..place].count(earlier => not set.has(earlier, record))
     }
