@@ -202,7 +202,7 @@ Where the proofs stop:
 - A panic isn't ruled out, since some indexes and sums are checked at run time. The proofs are about the calls that don't panic.
 - The rules on keys and sources are proved where the function that you give `add` or `set_sources` reads from a list, whatever the list holds. They aren't proved for every function.
 
-The claims are in src/proved.stet and on the calls themselves. src/meaning.stet and src/dealing.stet define the pairs that a rule describes.
+The claims are in src/proved.stet and on the calls themselves. src/meaning.stet defines the pairs that a rule describes.
 
 ## What's only tested
 Generated cases are compared with a slow, plain model. Some have over 100 records, 6 keys and 6 rules, with splits at 4 to 32 and cuts in several rules. Some have no sources, and others have up to three, mixed with records that have none. They cover these:

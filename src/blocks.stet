@@ -1,11 +1,14 @@
 // Groups records into blocks. Learning a plan does this thousands of times, so all of the blocks
 // share one list, and they're split by a counting sort.
-import ./dealing { cut_with, dealt_from, hand, place, sorted_hand_is_exact }
+import ./cutting_proof { dealt_from, runs_are_in_order, sorted_hand_is_exact }
 import ./keys { Column }
+import ./meaning {
+  cut_with, everyone_with, hand, narrow, part_with, place, run_among, run_start, run_with,
+}
 import ./pairs { Pair }
 import ./partition {
-  adding_is_exact, block_in, everyone_with, first_records_name_blocks, is_layout, is_partition,
-  one_more_block, rises, run_among, run_start, run_with, runs_are_in_order, with_block,
+  adding_is_exact, block_in, first_records_name_blocks, is_layout, is_partition, one_more_block,
+  rises, with_block,
 }
 import ./runs
 import ./sources { PairCounter, Sources }
@@ -156,13 +159,13 @@ internal fn Blocks.leaders(self, record_count: Size) -> List<Size> {
 // out.
 internal fn Blocks.split(self, column: Column, limit: Size = 1) -> Blocks {
   claim every record: Size {
-    result.around(record) == column.narrow(@around(record), limit, record)
+    result.around(record) == narrow(column, @around(record), limit, record)
   }
 
   var parts = Blocks {}, splitter = Splitter.new(column)
   for at in 0..@count() {
     invariant every record: Size {
-      parts.around(record) == column.narrow(block_in(@lists[..at], record), limit, record)
+      parts.around(record) == narrow(column, block_in(@lists[..at], record), limit, record)
     }
 
     proof one_more_block(@lists, at)
@@ -181,7 +184,11 @@ fn Blocks.add_parts(edit self, block: [Size], column: Column, edit splitter: Spl
   proved require rises(block) and every record in block { @around(record) == [record] }
   claim every record: Size {
     @around(record)
-      == if block.has(record) { column.part_with(block, record) } else { (old self).around(record) }
+      == if block.has(record) {
+        part_with(column, block, record)
+      } else {
+        (old self).around(record)
+      }
   }
 
   proof parts_are_exact(@lists, block, column)

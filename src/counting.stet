@@ -1,11 +1,10 @@
 // Why counting each rule's new pairs, block by block, gives the exact total. None of this is run.
 import ./blocks { Blocks }
 import ./keys { KeyTable, missing }
-import ./meaning {
-  block_of, blocks_are_in_the_table, is_set_of, joins, described_pairs, set_has_the_pairs,
-}
+import ./meaning { all_pairs, block_of, described_pairs, joins }
+import ./meaning_proof { blocks_are_in_the_table, is_set_of, set_has_the_pairs }
 import ./pair_set { PairSet, list_is_exact }
-import ./pairs { Pair, all_pairs }
+import ./pairs { Pair }
 import ./partition { block_in, is_partition, one_more_block, rises }
 import ./rules { Rule }
 import ./sources { Sources }

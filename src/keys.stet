@@ -134,18 +134,6 @@ internal fn Column.agrees(self, a: Size, b: Size) -> Bool {
   @codes[a] != missing and @codes[a] == @codes[b]
 }
 
-// The records of a block that stay with `record` when the block is split by this key.
-internal spec fn Column.part_with(self, block: [Size], record: Size) -> [Size] {
-  block.filter(other => other == record or @is_shared(record, other))
-}
-
-// The same, where only a block of more than `limit` records is split.
-internal spec fn Column.narrow(self, block: [Size], limit: Int, record: Size) -> [Size] {
-  claim if block == [record] { result == [record] }
-
-  if block.size <= limit { block } else { @part_with(block, record) }
-}
-
 // Whether both records have this key, with the same value.
 internal spec fn Column.is_shared(self, a: Int, b: Int) -> Bool {
   @code(a) != missing and @code(a) == @code(b)

@@ -7,7 +7,8 @@ import ./counting {
 }
 import ./grouping { Grouping }
 import ./keys { missing }
-import ./pairs { Pair, all_pairs_from, is_rising, is_within }
+import ./meaning { all_pairs_from }
+import ./pairs { Pair, is_rising, is_within }
 import ./sources { Sources }
 import ./stream { Pairs }
 

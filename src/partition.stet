@@ -79,18 +79,6 @@ internal proof fn one_more_block(blocks: [List<Size>], at: Int) {
   }
 }
 
-// The block that a record starts in, before any key has split it.
-internal spec fn everyone_with(record_count: Size, record: Size) -> [Size] {
-  if record < record_count { everyone(record_count) } else { [record] }
-}
-
-internal spec fn everyone(record_count: Size) -> [Size] {
-  claim result.size == record_count
-  claim every at, record in result { record == at }
-
-  if record_count == 0 { [] } else { everyone(record_count - 1) + [record_count - 1] }
-}
-
 // Whether `members` has these blocks one after another, and `ends` has where each of them ends.
 internal spec fn is_layout(members: [Size], ends: [Size], blocks: [List<Size>]) -> Bool {
   opaque
@@ -107,53 +95,3 @@ internal spec fn is_layout(members: [Size], ends: [Size], blocks: [List<Size>]) 
 }
 
 internal spec fn start_of(ends: [Size], at: Int) -> Int { ends.get(at - 1) else 0 }
-
-// The fewest runs of at most `limit` records that a block can be cut into.
-internal spec fn run_count(block: [Size], limit: Int) -> Int { block.size.ceil_div(max(limit, 1)) }
-
-// Where a run starts, if `size` records are cut as evenly as they can be into `count` runs.
-internal spec fn run_start(size: Int, count: Int, run: Int) -> Int {
-  opaque
-
-  require size >= 0
-  claim 0 <= result <= size
-  claim if run <= 0 { result == 0 } else if run >= count { result == size }
-
-  if run <= 0 { 0 } else if run >= count { size } else { run * size / count }
-}
-
-// The run that has `record`, among the first `runs` of a block that's cut into `count`.
-internal spec fn run_among(block: [Size], count: Int, runs: Int, record: Size) -> [Size] {
-  claim result.has(record)
-  claim every other in result { other == record or block.has(other) }
-  decreases runs
-
-  if runs <= 0 { return [record] }
-  start = run_start(block.size, count, runs - 1)
-  run = block[start..max(start, run_start(block.size, count, runs))]
-  if run.has(record) { run } else { run_among(block, count, runs - 1, record) }
-}
-
-// The records of a block that stay with `record` when the block is cut into even runs.
-internal spec fn run_with(block: [Size], limit: Int, record: Size) -> [Size] {
-  claim if block == [record] { result == [record] }
-
-  run_among(block, run_count(block, limit), run_count(block, limit), record)
-}
-
-internal proof fn runs_are_in_order(size: Int, count: Int, run: Int) {
-  require size >= 0, 0 <= run < count
-  claim run_start(size, count, run) == run * size / count
-  claim run_start(size, count, run + 1) == (run + 1) * size / count
-  claim run_start(size, count, run) <= run_start(size, count, run + 1)
-}
-
-internal proof fn runs_are_short(block: [Size], limit: Int, record: Size) {
-  require limit > 0
-  claim run_with(block, limit, record).size <= limit
-
-  count = run_count(block, limit)
-  prove every run in 0..count {
-    run_start(block.size, count, run + 1) - run_start(block.size, count, run) <= limit
-  }
-}

@@ -6,10 +6,8 @@ import ./goal { Goal, Options }
 import ./keys { KeyTable }
 import ./learner
 import ./matches
-import ./meaning {
-  blocks_are_in_the_table, has_keys_of, is_set_of, described_batch, described_pairs,
-  set_has_the_batch, set_has_the_pairs,
-}
+import ./meaning { described_batch, described_pairs, has_keys_of }
+import ./meaning_proof { blocks_are_in_the_table, is_set_of, set_has_the_batch, set_has_the_pairs }
 import ./pair_set { PairSet, list_is_exact }
 import ./pairs { Pair, is_rising }
 import ./rules { Rule }

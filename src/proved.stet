@@ -1,13 +1,13 @@
 // This file is only here for its proofs, which say what a caller sees on running a plan's iterator
 // to its end.
-import ./dealing { cut_runs_are_short }
-import ./keys { KeyTable, missing }
+import ./cutting_proof { cut_runs_are_short }
 import ./goal { Options }
+import ./keys { KeyTable, missing }
 import ./meaning {
-  block_of, blocks_agree_on_keys, described_batch, described_pairs, split_by, splits_only_narrow,
+  block_of, described_batch, described_pairs, everyone_with, joins, split_by, uncut_block_of,
 }
+import ./meaning_proof { blocks_agree_on_keys, splits_only_narrow }
 import ./pairs { Pair, is_rising }
-import ./partition { everyone_with }
 import ./plan { Plan, batch_is_as_described }
 import ./rules { Rule }
 
@@ -206,7 +206,7 @@ pub fn batches_follow_their_rules(
 ) -> (List<Rule>, List<Pair>) {
   claim if succeeds { result.1 == described_batch(table, result.0, position) }
   claim if succeeds {
-    every pair in result.1 { meaning.joins(table, result.0[position], pair) }
+    every pair in result.1 { joins(table, result.0[position], pair) }
   }
 
   plan = if rules is some(given) {
@@ -297,7 +297,7 @@ pub proof fn split_records_share_the_key(table: KeyTable, rule: Rule, at: Size, 
   spec record = pair.first
   spec whole = split_by(table, rule.keys, 1, everyone_with(table.record_count, record), record)
 
-  claim if rule.split is some(split) and at < split.keys.size and meaning.joins(table, rule, pair) {
+  claim if rule.split is some(split) and at < split.keys.size and joins(table, rule, pair) {
     split_by(table, split.keys[..at], split.above, whole, record).size <= split.above
       or table.agree_on(split.keys[at], pair.first, pair.second)
   }
@@ -311,7 +311,7 @@ pub proof fn no_block_is_oversized(table: KeyTable, rule: Rule, record: Size) {
   claim if rule.max_block_size is some(limit) { block_of(table, rule, record).size <= limit }
 
   if rule.max_block_size is some(limit) {
-    cut_runs_are_short(meaning.uncut_block_of(table, rule, record), limit, table.sources, record)
+    cut_runs_are_short(uncut_block_of(table, rule, record), limit, table.sources, record)
   }
 }
 
@@ -322,7 +322,7 @@ proof fn pairs_share_keys(table: KeyTable, rules: [Rule]) {
 
   prove every rule in rules {
     every pair: Pair {
-      if meaning.joins(table, rule, pair) { shares_keys(table, rule, pair) }
+      if joins(table, rule, pair) { shares_keys(table, rule, pair) }
     }
   } by {
     blocks_agree_on_keys(table, rule, pair.first, pair.second)

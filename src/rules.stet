@@ -2,8 +2,7 @@
 import ./blocks { Blocks }
 import ./errors { PlanError }
 import ./keys { Column, KeyTable }
-import ./meaning { block_of, has_keys_of, split_by }
-import ./partition { everyone_with }
+import ./meaning { block_of, everyone_with, has_keys_of, split_by }
 
 // Records that have all of `keys`, and agree on each, form a block. Then `split` subdivides the
 // large blocks. Last, any block of more than `max_block_size` records is cut into even runs. Those

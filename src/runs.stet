@@ -2,7 +2,7 @@
 // and `Cuts` prices them without making them, so both work from this.
 //
 // `Line.quick_price` in cuts.stet counts on the shape of these runs too, and has to change with it.
-import ./partition { run_start }
+import ./meaning { run_start }
 
 // The fewest runs of at most `limit` records that a block of this size can be cut into.
 internal fn count_for(size: Size, limit: Size) -> Size { size.ceil_div(limit) }

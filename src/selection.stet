@@ -8,7 +8,8 @@ import ./candidates { Candidate }
 import ./counting { rule_adds_its_new_pairs }
 import ./goal { Goal }
 import ./loosening { tightness, total_tightness }
-import ./meaning { block_of, blocks_are_in_the_table, has_keys_of, is_set_of, described_pairs }
+import ./meaning { block_of, described_pairs, has_keys_of }
+import ./meaning_proof { blocks_are_in_the_table, is_set_of }
 import ./pair_set { PairSet }
 import ./rules { Rule }
 

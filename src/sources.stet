@@ -1,6 +1,7 @@
 // Which list each record came from. Two records of the same source are never a pair.
-import ./dealing { is_line_of, is_mixed, sorting_lines_up }
+import ./cutting_proof { is_line_of, sorting_lines_up }
 import ./keys { Code, missing }
+import ./meaning { is_mixed }
 import ./partition { rises }
 
 internal type Sources {

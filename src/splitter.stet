@@ -2,6 +2,7 @@
 part splitter_proof
 
 import ./keys { Column, missing }
+import ./meaning { part_with }
 import ./partition { adding_is_exact, block_in, is_layout, is_partition, rises, with_block }
 
 // Scratch space, which is reused from one block to the next.
@@ -161,13 +162,13 @@ internal proof fn parts_are_exact(before: [List<Size>], block: [Size], column: C
   claim is_partition(with_parts(before, block, column))
   claim every record: Size {
     block_in(with_parts(before, block, column), record)
-      == if block.has(record) { column.part_with(block, record) } else { block_in(before, record) }
+      == if block.has(record) { part_with(column, block, record) } else { block_in(before, record) }
   }
 
   spec codes = codes_in(block, column)
   first_parts_are_exact(before, block, column, codes, codes.size)
   prove every record in block {
-    column.part_with(block, record)
+    part_with(column, block, record)
       == if codes.has(column.code(record)) {
         having(block, column, column.code(record))
       } else {

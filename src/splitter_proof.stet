@@ -174,7 +174,7 @@ proof fn first_parts_are_exact(
 proof fn part_has_one_code(block: [Size], column: Column, record: Size) {
   require rises(block), block.has(record)
   claim having(block, column, column.code(record)).size > 0
-  claim column.part_with(block, record)
+  claim part_with(column, block, record)
     == if column.code(record) == missing {
       [record]
     } else {

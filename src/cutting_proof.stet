@@ -1,41 +1,24 @@
-// What it means to cut a block whose records may have sources. None of this is run.
-import ./partition { rises, run_count, run_with, runs_are_short }
+// Why the runs that `Blocks.cut` makes are those that meaning.stet defines, and why none is over
+// the limit. None of this is run.
+import ./meaning { cut_with, hand, is_ahead, is_mixed, place, run_count, run_start, run_with }
+import ./partition { rises }
 import ./sources { Sources }
 
-// The records of a block that stay with `record` when the block is cut.
-internal spec fn cut_with(block: [Size], limit: Int, sources: Sources, record: Size) -> [Size] {
-  opaque
+internal proof fn runs_are_in_order(size: Int, count: Int, run: Int) {
+  require size >= 0, 0 <= run < count
+  claim run_start(size, count, run) == run * size / count
+  claim run_start(size, count, run + 1) == (run + 1) * size / count
+  claim run_start(size, count, run) <= run_start(size, count, run + 1)
+}
 
-  claim if block == [record] { result == [record] }
-  claim every other in result { other == record or block.has(other) }
-  claim if block.has(record) { result.has(record) }
+internal proof fn runs_are_short(block: [Size], limit: Int, record: Size) {
+  require limit > 0
+  claim run_with(block, limit, record).size <= limit
 
-  if not is_mixed(block, sources) { return run_with(block, limit, record) }
   count = run_count(block, limit)
-  hand(block, sources, count, place(block, sources, record) % count)
-}
-
-// Whether the records neither all have the same source nor all have none.
-internal spec fn is_mixed(block: [Size], sources: Sources) -> Bool {
-  any record in block { sources.code(record) != sources.code(block[0]) }
-}
-
-// The records that one of `count` runs is dealt.
-internal spec fn hand(block: [Size], sources: Sources, count: Int, run: Int) -> [Size] {
-  require count > 0
-
-  block.filter(record => place(block, sources, record) % count == run)
-}
-
-// How many of the block's records line up ahead of this one.
-internal spec fn place(block: [Size], sources: Sources, record: Size) -> Int {
-  block.count(other => is_ahead(sources, other, record))
-}
-
-// A record with no source has the lowest code, and the sources' codes are in the order of their
-// first records.
-internal spec fn is_ahead(sources: Sources, a: Size, b: Size) -> Bool {
-  sources.code(a) < sources.code(b) or (sources.code(a) == sources.code(b) and a < b)
+  prove every run in 0..count {
+    run_start(block.size, count, run + 1) - run_start(block.size, count, run) <= limit
+  }
 }
 
 // Whether `line` has the block's records, each in its place.
