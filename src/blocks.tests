@@ -1,23 +1,24 @@
-import ./samples { no_sources, pairs_of, sources_of, table_of }
+import ../tests/tables { pairs_of }
+import ./samples { no_sources, sources_of, table_of_rows }
 
 fn lists(blocks: Blocks) -> List<List<Size>> {
   List.filled_by(blocks.count(), at => blocks.block(at).list())
 }
 
 test "a key groups the records that share its value" {
-  table = table_of(["x", "y", "-", "x", "z", "y", "-", "x"])
+  table = table_of_rows(["x", "y", "-", "x", "z", "y", "-", "x"])
   blocks = Blocks.of_all(8).split(table.columns[0])
   expect lists(blocks) == [[0, 3, 7], [1, 5]]
   expect blocks.pair_count(no_sources) == 4 and blocks.largest() == 3
 }
 
 test "a second key splits each block separately" {
-  table = table_of(["x1", "y1", "x1", "y1", "x2", "y-", "y-"])
+  table = table_of_rows(["x1", "y1", "x1", "y1", "x2", "y-", "y-"])
   expect lists(Blocks.of_all(7).split(table.columns[0]).split(table.columns[1])) == [[0, 2], [1, 3]]
 }
 
 test "a block that's within the limit isn't split" {
-  table = table_of(["x1", "x2", "x-", "y1", "y2", "y1", "y-"])
+  table = table_of_rows(["x1", "x2", "x-", "y1", "y2", "y1", "y-"])
   blocks = Blocks.of_all(7).split(table.columns[0])
   expect lists(blocks.split(table.columns[1], limit: 3)) == [[0, 1, 2], [3, 5]]
 }
@@ -41,7 +42,7 @@ test "cutting loses no record, and uses the fewest runs that are within the limi
 }
 
 test "a sample is spread over the blocks, and has every pair if there's room" {
-  blocks = Blocks.of_all(7).split(table_of(["x", "y", "x", "y", "x", "z", "x"]).columns[0])
+  blocks = Blocks.of_all(7).split(table_of_rows(["x", "y", "x", "y", "x", "z", "x"]).columns[0])
   expect blocks.sample(100, no_sources)
     == pairs_of([(0, 2), (0, 4), (2, 4), (0, 6), (2, 6), (4, 6), (1, 3)])
   expect blocks.sample(3, no_sources) == pairs_of([(0, 2), (2, 4), (2, 6)])
@@ -49,7 +50,7 @@ test "a sample is spread over the blocks, and has every pair if there's room" {
 }
 
 test "the count and the sample have just the pairs that aren't within a source" {
-  blocks = Blocks.of_all(9).split(table_of("x x x y y x x z z".words().list()).columns[0])
+  blocks = Blocks.of_all(9).split(table_of_rows("x x x y y x x z z".words().list()).columns[0])
   sources = sources_of("p-qppp-qp")
   expect blocks.pair_count(sources) == 10
   expect blocks.sample(100, sources)

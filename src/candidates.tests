@@ -1,5 +1,6 @@
+import ../tests/tables { pairs_of }
 import ./goal { Options }
-import ./samples { pairs_of, table_of }
+import ./samples { table_of_rows }
 
 // Describes each candidate by its rule, its number of pairs and the known matches that it finds.
 fn described(
@@ -8,7 +9,7 @@ fn described(
   budget: Size,
   options: Options = Options {},
 ) -> List<Text> {
-  table = table_of(rows)
+  table = table_of_rows(rows)
   known_pairs = pairs_of(known)
   list(Goal { table, known: known_pairs, budget, options })
     .map(candidate => "{candidate.rule}: {candidate.pair_count} {candidate.found.list()}")

@@ -1,5 +1,5 @@
 import random
-import ./samples { sources_of, table_of }
+import ./samples { sources_of, table_of_rows }
 
 // Draws characters from `choices`, whose earlier ones are the commoner.
 fn draw(edit rng: random.Rng, size: Size, choices: Str) -> Text {
@@ -12,7 +12,7 @@ test "what's said of a limit is what cutting at it really does" (seed: u64) {
   var rng = random.new(seed)
   size = 2 + rng.below(50)
   columns =
-    table_of(List.filled_by(size, _ => draw(edit rng, 3, "xyz-")).map(row => row[..])).columns
+    table_of_rows(List.filled_by(size, _ => draw(edit rng, 3, "xyz-")).map(row => row[..])).columns
   sources = sources_of(draw(edit rng, size, rng.choice(["-", "p-", "-p", "pq", "pq-r"]) else "-"))
   everyone = Blocks.of_all(size)
   var set = PairSet.new(size, sources)

@@ -1,9 +1,10 @@
+import ../tests/tables { pairs_of }
 import ./goal { Options }
-import ./samples { pairs_of, table_of }
+import ./samples { table_of_rows }
 
 // Each rule has one key, so that these tests are only about choosing among rules.
 fn chosen(rows: [Str], known: [(Size, Size)], budget: Size, max_rules: Size = 5) -> List<Text> {
-  table = table_of(rows)
+  table = table_of_rows(rows)
   known_pairs = pairs_of(known)
   options = Options { max_rules, max_keys_per_rule: 1 }
   choose_rules(Goal { table, known: known_pairs, budget, options }).map(rule => "{rule}").sorted()

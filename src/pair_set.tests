@@ -1,19 +1,16 @@
-import ./samples { no_sources, sources_of, table_of }
+import ../tests/tables { pairs_of }
+import ./samples { no_sources, sources_of, table_of_rows }
 
 // Each key of the rows is a rule by itself.
 fn set_of(rows: [Str]) -> PairSet {
   var set = PairSet.new(rows.size, no_sources)
-  for column in table_of(rows).columns { set.add(Blocks.of_all(rows.size).split(column)) }
+  for column in table_of_rows(rows).columns { set.add(Blocks.of_all(rows.size).split(column)) }
   set
-}
-
-fn tuples(set: PairSet) -> List<(Size, Size)> {
-  Pairs.new(set).map(pair => (pair.first, pair.second))
 }
 
 test "a pair that several rules bring together comes once" {
   set = set_of(["x1p", "y1q", "x1p", "y2-", "z2-"])
-  expect tuples(set) == [(0, 1), (0, 2), (1, 2), (1, 3), (3, 4)]
+  expect Pairs.new(set).list() == pairs_of([(0, 1), (0, 2), (1, 2), (1, 3), (3, 4)])
 }
 
 test "a set has a pair in either order, but no record with itself or with one that doesn't exist" {
@@ -48,7 +45,7 @@ test "the pairs within a source aren't given, and aren't counted as new" {
   expect set.count_new(blocks, 12) == 12 and set.count_new(blocks, 11) is none
 
   set.add(blocks)
-  expect tuples(set).filter(((first, _)) => first == 1) == [(1, 3), (1, 5)]
+  expect Pairs.new(set).filter(pair => pair.first == 1) == pairs_of([(1, 3), (1, 5)])
   expect set.count_up_to(12) == 12 and set.count_new(blocks, 0) == 0
   expect set.has(0, 5) and set.has(3, 4) and not set.has(2, 4) and not set.has(4, 2)
 }

@@ -1,8 +1,8 @@
 import ./rules { Split }
-import ./samples { table_of }
+import ./samples { table_of_rows }
 
 test "a plan reads as its rules, what they cost and what they miss" {
-  table = table_of(["x1p", "x1p", "x1p", "x1p", "y2q", "y3q", "z--"])
+  table = table_of_rows(["x1p", "x1p", "x1p", "x1p", "y2q", "y3q", "z--"])
   known = [Pair { first: 0, second: 1 }, Pair { first: 4, second: 5 }, Pair { first: 6, second: 0 }]
   plan = Plan.from_rules(table, known, 1000, [
     Rule { keys: ["a", "b"] },

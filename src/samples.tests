@@ -1,19 +1,17 @@
-// Small tables for the other tests.
+// Shorthand for the tests in this folder, which need many tiny tables and use Sources directly.
+import ../tests/tables { Records }
 import ./keys { KeyTable }
-import ./pairs { Pair }
 import ./sources { Sources }
 
 // Builds a table with a record for each row and a key for each character, named "a", "b" and so on.
 // A "-" is a missing value.
-pub fn table_of(rows: [Str]) -> KeyTable {
-  var table = KeyTable.new(rows.size)
+pub fn table_of_rows(rows: [Str]) -> KeyTable {
+  var records = Records { count: rows.size, keys: Map() }
   for key in 0..(rows.first()?.size else 0) {
-    table.add("abcdefgh"[key..key + 1], record => value_at(rows[record], key)) catch _ {
-      panic("the names differ")
-    }
+    records.keys["abcdefgh"[key..key + 1]] = rows.map(row => value_at(row, key))
   }
 
-  table
+  records.table()
 }
 
 fn value_at(row: Str, key: Int) -> Text? {
@@ -27,8 +25,4 @@ pub fn sources_of(names: Str) -> Sources {
   var table = KeyTable.new(names.size)
   table.set_sources(record => value_at(names, record))
   table.sources
-}
-
-pub fn pairs_of(tuples: [(Size, Size)]) -> List<Pair> {
-  tuples.map(((first, second)) => Pair { first, second })
 }

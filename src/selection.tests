@@ -1,8 +1,9 @@
+import ../tests/tables { pairs_of }
 import ./goal { Options }
-import ./samples { pairs_of, table_of }
+import ./samples { table_of_rows }
 
 test "a rule that a later one makes redundant is dropped, and its pairs are refunded" {
-  table = table_of(["xx", "xx", "-x", "y-", "y-"])
+  table = table_of_rows(["xx", "xx", "-x", "y-", "y-"])
   known = pairs_of([(0, 1), (1, 2)])
   goal = Goal { table, known, budget: 100, options: Options { max_keys_per_rule: 1 } }
   choices = candidates.list(goal)

@@ -1,9 +1,10 @@
+import ../tests/tables { pairs_of }
 import ./goal { Options }
-import ./samples { pairs_of, table_of }
+import ./samples { table_of_rows }
 
 // The names of the keys that would split the blocks of key a down to two records.
 fn order(rows: [Str], known: [(Size, Size)], sources: Str = "") -> List<Text> {
-  var table = table_of(rows)
+  var table = table_of_rows(rows)
   if not sources.is_empty() { table.set_sources(record => sources[record..record + 1]) }
   known_pairs = pairs_of(known)
   goal = Goal { table, known: known_pairs, budget: 100, options: Options {} }

@@ -1,20 +1,10 @@
 // Examples of taking a plan's pairs one rule at a time.
 import blocking { KeyTable, NoSuchRule, Pair, Plan, Rule }
+import ./tables { neighbors, pairs_of, table_of, values_of }
 
-// Each word is a record's value, and a "-" is none.
-fn table_of(surnames: Str, phones: Str) -> KeyTable {
-  var table = KeyTable.new(surnames.words().count())
-  table.add("surname", record => word_at(surnames, record))
-  table.add("phone", record => word_at(phones, record))
-  table
+fn six_people() -> KeyTable {
+  table_of([("surname", "Lee Kim Kim Lee Lee -"), ("phone", "1 1 2 2 3 3")])
 }
-
-fn word_at(words: Str, at: Size) -> Text? {
-  word = words.words().list()[at]
-  if word == "-" { none } else { word }
-}
-
-fn six_people() -> KeyTable { table_of("Lee Kim Kim Lee Lee -", "1 1 2 2 3 3") }
 
 const by_surname = Rule { keys: ["surname"] }
 const by_phone = Rule { keys: ["phone"] }
@@ -23,7 +13,7 @@ fn plan_of(table: KeyTable) -> Plan { Plan.from_rules(table, [], 7, [by_surname,
 
 fn expect_batch(plan: Plan, position: Int, expected: [(Size, Size)]) {
   expect plan.batch_size(position) == expected.size
-  expect plan.batch(position).map(pair => (pair.first, pair.second)) == expected
+  expect plan.batch(position).list() == pairs_of(expected)
 }
 
 fn expect_no_rule(plan: Plan, position: Int, text: Str) {
@@ -37,8 +27,7 @@ test "each rule has its batch, and the usual stream is in record order" {
   plan = plan_of(six_people())
   expect_batch(plan, 0, [(0, 3), (0, 4), (1, 2), (3, 4)])
   expect_batch(plan, 1, [(0, 1), (2, 3), (4, 5)])
-  expect plan.pairs().map(pair => (pair.first, pair.second))
-    == [(0, 1), (0, 3), (0, 4), (1, 2), (2, 3), (3, 4), (4, 5)]
+  expect plan.pairs().list() == pairs_of([(0, 1), (0, 3), (0, 4), (1, 2), (2, 3), (3, 4), (4, 5)])
 }
 
 test "batches can be taken at once and in any order, and asking again starts afresh" {
@@ -55,17 +44,19 @@ test "batches can be taken at once and in any order, and asking again starts afr
 
 test "a batch has no pairs within a source, and may be empty" {
   var table = six_people()
-  table.set_sources(record => word_at("a a a b b b", record))
+  table.set_sources(record => values_of("a a a b b b")[record])
   expect_batch(plan_of(table), 0, [(0, 3), (0, 4)])
   expect_batch(plan_of(table), 1, [(2, 3)])
 
-  table.set_sources(record => word_at("a a a a a b", record))
+  table.set_sources(record => values_of("a a a a a b")[record])
   expect_batch(plan_of(table), 0, [])
   expect_batch(plan_of(table), 1, [(4, 5)])
 }
 
 test "a table of no records, or of one, has empty batches" {
-  expect_batch(plan_of(each(table_of("", ""), table_of("Lee", "1"))), each(0, 1), [])
+  (surname, phone) = each(("", ""), ("Lee", "1"))
+  table = table_of([("surname", surname), ("phone", phone)])
+  expect_batch(plan_of(table), each(0, 1), [])
 }
 
 test "a position with no rule is an error" {
@@ -82,22 +73,22 @@ test "a position with no rule is an error" {
 }
 
 test "records that an earlier rule cuts apart can be in a later batch" {
-  table = table_of("Lee Lee Lee Lee Lee", "1 2 3 4 1")
+  table = table_of([("surname", "Lee Lee Lee Lee Lee"), ("phone", "1 2 3 4 1")])
   plan = Plan.from_rules(table, [], 5, [Rule { ..by_surname, max_block_size: 3 }, by_phone])
   expect_batch(plan, 0, [(0, 1), (2, 3), (2, 4), (3, 4)])
   expect_batch(plan, 1, [(0, 4)])
 }
 
 test "a learned plan has batches too" {
-  known = [Pair { first: 0, second: 1 }, Pair { first: 2, second: 3 }, Pair { first: 4, second: 5 }]
-  plan = Plan.learn(table_of("Lee Lee Kim Kim Fox Ng", "1 2 3 4 5 5"), known, 3)
+  table = table_of([("surname", "Lee Lee Kim Kim Fox Ng"), ("phone", "1 2 3 4 5 5")])
+  plan = Plan.learn(table, neighbors([0, 2, 4]), 3)
   expect plan.rules == [by_surname, by_phone]
   expect_batch(plan, 0, [(0, 1), (2, 3)])
   expect_batch(plan, 1, [(4, 5)])
 }
 
 test "a pair that several rules make is only in the earliest one's batch" {
-  table = table_of("Lee Lee Lee Kim", "1 1 2 1")
+  table = table_of([("surname", "Lee Lee Lee Kim"), ("phone", "1 1 2 1")])
   plan = Plan.from_rules(table, [], 5, [by_surname, by_phone, by_surname])
   expect_batch(plan, 2, [])
   expect_batch(plan, 1, [(0, 3), (1, 3)])

@@ -1,11 +1,8 @@
 // Which error a caller gets, and what it says.
 import blocking { KeyTable, Pair, Plan, Rule }
+import ./tables { table_of }
 
-fn two_lees() -> KeyTable {
-  var table = KeyTable.new(2)
-  table.add("surname", _ => "Lee")
-  table
-}
+fn two_lees() -> KeyTable { table_of([("surname", "Lee Lee")]) }
 
 const by_surname = Rule { keys: ["surname"] }
 const by_town = Rule { keys: ["town"] }

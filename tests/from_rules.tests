@@ -1,5 +1,6 @@
 import blocking { Pair, Plan, Rule, Split }
 import ./model { Key, Record, Records, Value }
+import ./tables { pairs_of, table_of }
 
 type SmallLimit = Int where 2 <= it <= 5
 
@@ -83,19 +84,18 @@ test "an oversized block is split key by key, and what's left is cut" {
 
   rule = Rule { keys: ["a"], split: Split { above: 2, keys: ["b", "c"] }, max_block_size: 2 }
   plan = Plan.from_rules(model.table_of(records), [], 100, [rule])
-  expect plan.pairs().map(pair => (pair.first, pair.second))
-    == [(0, 1), (2, 4), (5, 6), (7, 8), (11, 12)]
+  expect plan.pairs().list() == pairs_of([(0, 1), (2, 4), (5, 6), (7, 8), (11, 12)])
 }
 
 test "a known match counts once, whichever way round it's given" {
-  table = model.table_of<3>([[:x, :x, :x], [:y, :x, :x], [:x, :x, :x]])
-  known = [Pair { first: 2, second: 1 }, Pair { first: 2, second: 0 }, Pair { first: 1, second: 2 }]
+  table = table_of([("a", "x y x"), ("b", "x x x"), ("c", "x x x")])
+  known = pairs_of([(2, 1), (2, 0), (1, 2)])
   plan = Plan.from_rules(table, known, 1, by_a)
   expect plan.known_count == 2 and plan.missed == [Pair { first: 1, second: 2 }]
 }
 
 test "a known match has to name two records that exist" {
-  table = model.table_of<3>([[:x, :x, :x], [:x, :x, :x]])
+  table = table_of([("a", "x x"), ("b", "x x"), ("c", "x x")])
   outside = each(Pair { first: 0, second: 2 }, Pair { first: 2, second: 0 })
   expect Plan.from_rules(table, [outside], 1, by_a) fails :no_such_record(_)
   expect Plan.from_rules(table, [Pair { first: 1, second: 1 }], 1, by_a) fails :self_match(1)
@@ -105,5 +105,6 @@ test "a rule has to name keys that exist, even if no block needs splitting" {
   rule =
     each(Rule { keys: ["a", "d"] }, Rule { keys: ["a"], split: Split { above: 9, keys: ["d"] } })
 
-  expect Plan.from_rules(model.table_of<3>([]), [], 0, [rule]) fails :no_such_key("d")
+  table = table_of([("a", ""), ("b", ""), ("c", "")])
+  expect Plan.from_rules(table, [], 0, [rule]) fails :no_such_key("d")
 }

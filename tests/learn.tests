@@ -1,5 +1,6 @@
 import blocking { KeyTable, Options, Pair, Plan, Rule }
 import ./model { Records }
+import ./tables { neighbors, table_of }
 
 type Few = Int where 1 <= it <= 3
 
@@ -70,18 +71,19 @@ test "a learned plan keeps to the caller's ceiling on blocks" (
 const first_two: List<Pair> = [Pair { first: 0, second: 1 }]
 
 test "with no budget, every known match is reported as missed" {
-  plan = Plan.learn(model.table_of<3>([[:x, :x, :x], [:x, :x, :x]]), first_two, 0)
+  plan = Plan.learn(table_of([("a", "x x"), ("b", "x x"), ("c", "x x")]), first_two, 0)
   expect plan.rules.is_empty() and plan.pairs().count() == 0 and plan.missed == first_two
 }
 
 test "records that lack the same keys aren't brought together, even if they're known to match" {
-  plan =
-    Plan.learn(model.table_of<3>([[:absent, :blank, :x], [:absent, :blank, :y]]), first_two, 100)
+  var table = table_of([("absent", "- -"), ("different", "x y")])
+  table.add("blank", _ => "")
+  plan = Plan.learn(table, first_two, 100)
   expect plan.pair_count == 0 and plan.missed == first_two
 }
 
 test "learning needs known matches that exist" {
-  table = model.table_of<3>([[:x, :x, :x]])
+  table = table_of([("a", "x"), ("b", "x"), ("c", "x")])
   expect Plan.learn(table, [], 100) fails :no_known_matches
   expect Plan.learn(table, first_two, 100) fails :no_such_record(_)
 }
@@ -114,10 +116,7 @@ test "the pairs of a rule that's dropped at the end are spent on keeping blocks 
   // This costs 84 pairs, and is needed only while that block is cut between 39 and 40.
   add_runs(edit table, "c", [(39, 47), (47, 55), (55, 63)])
 
-  known = [0, 2, 3, 4, 5, 6, 7, 9, 10, 11, 16, 18, 34, 35, 36, 37, 39].map(first => Pair {
-    first,
-    second: first + 1,
-  })
+  known = neighbors([0, 2, 3, 4, 5, 6, 7, 9, 10, 11, 16, 18, 34, 35, 36, 37, 39])
 
   // There's no room to keep a's block whole until b's is whole and c has been dropped.
   plan = Plan.learn(table, known, 190, Options { max_keys_per_rule: 1 })
@@ -133,7 +132,7 @@ test "a match isn't missed when the rule that finds it costs just one more pair"
   add_runs(edit table, "a", [(0, 2)] + shared_runs)
   add_runs(edit table, "b", [(2, 4)] + shared_runs)
 
-  plan = Plan.learn(table, first_two + [Pair { first: 2, second: 3 }], 2810)
+  plan = Plan.learn(table, neighbors([0, 2]), 2810)
   expect plan.missed.is_empty() and plan.pair_count == 2802
 }
 
@@ -153,7 +152,7 @@ test "a block of up to 8 isn't split if the rule fits without that" {
   add_runs(edit table, "a", [(0, 2), (2, 8), (8, 38)])
   add_runs(edit table, "b", [(2, 4), (4, 6), (6, 8)])
 
-  known = first_two + [Pair { first: 2, second: 3 }]
+  known = neighbors([0, 2])
   plan = Plan.learn(table, known, 50, Options { max_rules: 1 })
   expect plan.rules.map(rule => "{rule}") == ["same a, splitting blocks of more than 8 by b"]
   expect plan.pair_count == 1 + 15
@@ -164,17 +163,14 @@ test "a cut isn't loosened if that would lose a known match" {
   add_runs(edit table, "a", [(0, 2), (2, 22), (22, 55)])
 
   // A limit of 20 fits, but it cuts the last block between 37 and 38.
-  plan = Plan.learn(table, first_two + [Pair { first: 37, second: 38 }], 600)
+  plan = Plan.learn(table, neighbors([0, 37]), 600)
   expect plan.rules.map(rule => "{rule}") == ["same a, cutting blocks of more than 8"]
   expect plan.missed.is_empty()
 }
 
 test "known matches aren't chained" {
-  var table = KeyTable.new(3)
-  add_runs(edit table, "surname", [(0, 2), (2, 3)])
-  add_runs(edit table, "phone", [(0, 1), (1, 3)])
-
-  known = first_two + [Pair { first: 1, second: 2 }]
+  table = table_of([("surname", "Lee Lee Kim"), ("phone", "1 2 2")])
+  known = neighbors([0, 1])
   plan = Plan.learn(table, known, 3)
   expect plan.rules.map(rule => "{rule}") == ["same surname", "same phone"]
   expect plan.pairs().list() == known
@@ -182,8 +178,7 @@ test "known matches aren't chained" {
 }
 
 test "spare budget keeps a block whole if the ceiling allows, and doesn't just lengthen its runs" {
-  var table = KeyTable.new(101)
-  add_runs(edit table, "surname", [(0, 101)])
+  table = table_of([("surname", "Lee ".repeat(101))])
 
   // There are ten runs of 8 and three of 7.
   cut = Plan.learn(table, first_two, 10_000, Options { max_block_size: 100 })
@@ -195,26 +190,21 @@ test "spare budget keeps a block whole if the ceiling allows, and doesn't just l
   expect whole.pair_count == 5050 and whole.summaries[0].blocks_cut == 0
 }
 
-fn phones_with(placeholder: Text?) -> KeyTable {
-  var table = KeyTable.new(10_002)
-  table.add("phone", record => if record < 2 { "5" } else { placeholder })
-  table
-}
-
 test "a placeholder's block is never skipped, so it can leave a plan with no rules" {
-  crowded = Plan.learn(phones_with("n/a"), first_two, 1000)
+  crowded = Plan.learn(table_of([("phone", "5 5 " + "n/a ".repeat(10_000))]), first_two, 1000)
   expect crowded.rules.is_empty() and crowded.missed == first_two
 
-  plan = Plan.learn(phones_with(none), first_two, 1000)
+  plan = Plan.learn(table_of([("phone", "5 5 " + "- ".repeat(10_000))]), first_two, 1000)
   expect plan.rules.map(rule => "{rule}") == ["same phone"] and plan.pairs().list() == first_two
 }
 
 test "records that lack the key that splits their block drop out, however much budget is left" {
-  var table = KeyTable.new(104)
-  add_runs(edit table, "surname", [(0, 100), (100, 102), (102, 104)])
-  add_runs(edit table, "phone", [(0, 1), (100, 102)])
+  table = table_of([
+    ("surname", "Lee ".repeat(100) + "Kim Kim Fox Fox"),
+    ("phone", "1 " + "- ".repeat(99) + "2 2 - -"),
+  ])
 
-  known = [Pair { first: 100, second: 101 }, Pair { first: 102, second: 103 }]
+  known = neighbors([100, 102])
   plan = Plan.learn(table, known, 1_000_000)
   expect plan.rules.map(rule => "{rule}")
     == ["same surname, splitting blocks of more than 8 by phone"]

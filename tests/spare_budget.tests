@@ -4,22 +4,7 @@ import random
 import ../demo/people
 import ./spending { Request }
 import ./stairs { Stairs }
-
-// Builds a table from each key's values, which are separated by spaces. A "-" is a missing value.
-fn table_of(keys: [(Str, Str)]) -> KeyTable {
-  var table = KeyTable.new(keys[0].1.words().count())
-  for (name, text) in keys {
-    values = text.words().list()
-    table.add(name, record => if values[record] == "-" { none } else { values[record] })
-  }
-
-  table
-}
-
-// Matches each of these records with the one after it.
-fn neighbors(firsts: [Size]) -> List<Pair> {
-  firsts.map(first => Pair { first, second: first + 1 })
-}
+import ./tables { neighbors, table_of }
 
 fn lees_and_kims() -> KeyTable {
   table_of([
