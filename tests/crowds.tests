@@ -3,7 +3,7 @@
 import blocking { Options, Pair, Plan, Rule }
 import random
 import ./model { Value }
-import ./spending { Request }
+import ./budget_checks { Request }
 
 const key_count = 6
 

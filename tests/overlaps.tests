@@ -2,7 +2,7 @@
 // pairs to the first one's many, and with budgets that have little to spare.
 import blocking { Options, Pair, Plan, Rule }
 import random
-import ./spending { Request }
+import ./budget_checks { Request }
 
 const key_names: List<Text> = ["a", "b", "c", "d"]
 
@@ -25,7 +25,7 @@ fn request_of(seed: u64) -> Request {
     })
   }
 
-  table = spending.table_of(keys)
+  table = budget_checks.table_of(keys)
   some_rules = key_names[..1 + rng.below(key_names.size)].map(name => Rule { keys: [name] })
   needed = Plan.from_rules(table, [], Size.largest(), some_rules).pair_count
   options = Options { max_rules: 1 + rng.below(5) }

@@ -1,4 +1,5 @@
-// What a learned plan has to do with the budget that it has left. Other plans are tried with
+// Checks of what a learned plan has to do with the budget that it has left, which crowds.tests,
+// gaps.tests and overlaps.tests run on their generated cases. Other plans are tried with
 // `Plan.from_rules`, whose counts and misses are proved, and which doesn't use the learner.
 import blocking { KeyTable, Options, Pair, Plan, Rule, Split }
 
