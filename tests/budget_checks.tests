@@ -2,21 +2,27 @@
 // gaps.tests and overlaps.tests run on their generated cases. Other plans are tried with
 // `Plan.from_rules`, whose counts and misses are proved, and which doesn't use the learner.
 import blocking { KeyTable, Options, Pair, Plan, Rule, Split }
+import ./model { is_missing }
+import ./tables { Records }
 
-// What a plan was learned from.
+// What a plan is learned from. `table` is built from `records`, and kept since the checks make many
+// plans from it.
 pub data Request {
+  records: Records,
   table: KeyTable,
-  // Each of the table's keys, with its value for each record. An empty one is missing.
-  keys: Map<Text, List<Text>>,
   known: List<Pair>,
   budget: Size,
   options: Options,
 }
 
-pub fn table_of(keys: Map<Text, List<Text>>) -> KeyTable {
-  var table = KeyTable.new(keys.values()[0].size)
-  for name, values in keys { table.add(name, record => values[record]) }
-  table
+pub fn Request.new(
+  take records: Records,
+  take known: List<Pair>,
+  budget: Size,
+  options: Options,
+) -> Request {
+  table = records.table()
+  Request { records, table, known, budget, options }
 }
 
 pub fn Request.learn(self) -> Plan { Plan.learn(@table, @known, @budget, @options) }
@@ -29,7 +35,7 @@ fn Request.plan_of(self, rules: [Rule]) -> Plan? {
 // The rules that only combine keys, as far as the options allow.
 fn Request.plain_rules(self) -> List<Rule> {
   var combinations: List<List<Text>> = [[]]
-  for name, _ in @keys {
+  for name, _ in @records.keys {
     short = combinations.filter(keys => keys.size < @options.max_keys_per_rule)
     combinations.append(short.map(keys => keys + [name]))
   }
@@ -44,9 +50,9 @@ fn Request.simple_rules(self) -> List<Rule> {
   for limit in [2, 4, 8] {
     if limit > (ceiling else limit) { continue }
 
-    for name, _ in @keys {
+    for name, _ in @records.keys {
       rules.push(Rule { keys: [name], max_block_size: limit })
-      for other, _ in @keys {
+      for other, _ in @records.keys {
         if other == name or @only_skips_blocks(name, limit, other) { continue }
 
         split = Split { above: limit, keys: [other] }
@@ -60,9 +66,9 @@ fn Request.simple_rules(self) -> List<Rule> {
 
 // Whether every record in one key's blocks of more than `limit` lacks the other key.
 fn Request.only_skips_blocks(self, name: Text, limit: Int, other: Text) -> Bool {
-  values = @keys[name]
+  values = @records.keys[name]
   for record, value in values {
-    if value == "" or @keys[other][record] == "" { continue }
+    if is_missing(value) or is_missing(@records.keys[other][record]) { continue }
     if values.count(each => each == value) > limit { return false }
   }
 

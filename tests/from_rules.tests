@@ -1,6 +1,6 @@
 import blocking { Pair, Plan, Rule, Split }
-import ./model { Key, Record, Records, Value }
-import ./tables { pairs_of, table_of }
+import ./model { Key, Row, Rows, Value }
+import ./tables { Records, pairs_of, table_of }
 
 type SmallLimit = Int where 2 <= it <= 5
 
@@ -23,36 +23,31 @@ fn rule_of(sketch: RuleSketch) -> Rule {
 }
 
 test "a plan gives just the pairs that its rules describe, if they fit the budget" (
-  records: Records,
+  rows: Rows,
   sketches: List<RuleSketch>,
   picks: List<(u8, u8)>,
 ) {
-  expect_rules_followed(records, [], sketches, picks)
+  expect_rules_followed(model.records_of(rows), sketches, picks)
 }
 
 test "the same is true of records that have sources" (
-  records: Records,
+  rows: Rows,
   sources: [Value; 24],
   sketches: List<RuleSketch>,
   picks: List<(u8, u8)>,
 ) {
-  expect_rules_followed(records, sources[..records.size], sketches, picks)
+  expect_rules_followed(model.records_of(rows, sources[..rows.size]), sketches, picks)
 }
 
-fn expect_rules_followed(
-  records: Records,
-  sources: [Value],
-  sketches: [RuleSketch],
-  picks: [(u8, u8)],
-) {
-  table = model.table_of(records, sources)
-  known = model.matches_of(picks, records.size)
+fn expect_rules_followed(records: Records, sketches: [RuleSketch], picks: [(u8, u8)]) {
+  table = records.table()
+  known = model.matches_of(picks, records.count)
   rules = sketches.map(rule_of)
-  needed = model.pairs_of(records, rules, sources).size
+  needed = model.pairs_made_by(records, rules).size
 
   plan = Plan.from_rules(table, known, needed, rules)
   expect plan.rules == rules
-  model.expect_sound(plan, records, known, needed, sources)
+  model.expect_sound(plan, records, known, needed)
   if needed > 0 {
     expect Plan.from_rules(table, known, needed - 1, rules) fails :over_budget(_)
   }
@@ -61,7 +56,7 @@ fn expect_rules_followed(
 const by_a: List<Rule> = [Rule { keys: ["a"] }]
 
 test "an oversized block is split key by key, and what's left is cut" {
-  records: List<Record> = [
+  rows: List<Row> = [
     // These are few enough after b, so c doesn't part them.
     [:x, :x, :x],
     [:x, :x, :y],
@@ -83,7 +78,7 @@ test "an oversized block is split key by key, and what's left is cut" {
   ]
 
   rule = Rule { keys: ["a"], split: Split { above: 2, keys: ["b", "c"] }, max_block_size: 2 }
-  plan = Plan.from_rules(model.table_of(records), [], 100, [rule])
+  plan = Plan.from_rules(model.records_of(rows).table(), [], 100, [rule])
   expect plan.pairs().list() == pairs_of([(0, 1), (2, 4), (5, 6), (7, 8), (11, 12)])
 }
 

@@ -3,9 +3,10 @@
 import blocking { Options, Pair }
 import random
 import ./budget_checks { Request }
+import ./tables { Records }
 
 fn request_of(seed: u64) -> Request {
-  var rng = random.new(seed), keys = Map<Text, List<Text>>()
+  var rng = random.new(seed), keys = Map<Text, List<Text?>>()
   size = 4 + rng.below(40)
   for key in 0..1 + rng.below(4) {
     (value_count, percent_missing) = (1 + rng.below(12), rng.below(80))
@@ -14,10 +15,9 @@ fn request_of(seed: u64) -> Request {
     })
   }
 
-  var table = budget_checks.table_of(keys)
-  sources: List<Text> = ["", "old", "shop", "bank"]
-  source_count = 1 + rng.below(sources.size)
-  table.set_sources(_ => sources[rng.below(source_count)])
+  names: List<Text?> = ["", "old", "shop", "bank"]
+  source_count = 1 + rng.below(names.size)
+  sources = List.filled_by(size, _ => names[rng.below(source_count)])
 
   known = List.filled_by(1 + rng.below(20), _ => {
     first = rng.below(size - 1)
@@ -30,7 +30,7 @@ fn request_of(seed: u64) -> Request {
     max_block_size: if rng.below(2) == 0 { 2 + rng.below(12) } else { none },
   }
 
-  Request { table, keys, known, budget: rng.below(8 << rng.below(7)), options }
+  Request.new(Records { count: size, keys, sources }, known, rng.below(8 << rng.below(7)), options)
 }
 
 test "a plan with room misses no known match that one more simple rule would find" (seed: u64) {

@@ -1,6 +1,6 @@
 import blocking { KeyTable, Options, Pair, Plan, Rule }
-import ./model { Records }
-import ./tables { neighbors, table_of }
+import ./model { Rows }
+import ./tables { Records, neighbors, table_of }
 
 type Few = Int where 1 <= it <= 3
 
@@ -15,28 +15,29 @@ const every_combination: List<List<Text>> = [
 ]
 
 fn found_by(records: Records, known: [Pair], rules: [Rule]) -> Int {
-  model.pairs_of(records, rules).count(pair => model.is_known(known, pair))
+  model.pairs_made_by(records, rules).count(pair => model.is_known(known, pair))
 }
 
 test "a learned plan is sound, within its limits, and no worse than any one combination of keys" (
-  records: Records,
+  rows: Rows,
   picks: List<(u8, u8)>,
   budget: u8,
   max_rules: Few,
   max_keys_per_rule: Few,
 ) {
-  known = model.matches_of(picks, records.size)
+  records = model.records_of(rows)
+  known = model.matches_of(picks, records.count)
   if known.is_empty() { return }
 
-  plan =
-    Plan.learn(model.table_of(records), known, budget, Options { max_rules, max_keys_per_rule })
+  plan = Plan.learn(records.table(), known, budget, Options { max_rules, max_keys_per_rule })
   model.expect_sound(plan, records, known, budget)
   expect plan.rules.size <= max_rules
   expect plan.rules.all(rule => rule.keys.size <= max_keys_per_rule)
 
   found = found_by(records, known, plan.rules)
   for keys in every_combination {
-    if keys.size <= max_keys_per_rule and model.pairs_of(records, [Rule { keys }]).size <= budget {
+    if keys.size <= max_keys_per_rule
+        and model.pairs_made_by(records, [Rule { keys }]).size <= budget {
       expect found >= found_by(records, known, [Rule { keys }])
     }
   }
@@ -50,19 +51,20 @@ test "a learned plan is sound, within its limits, and no worse than any one comb
 type SmallLimit = Int where 2 <= it <= 12
 
 test "a learned plan keeps to the caller's ceiling on blocks" (
-  records: Records,
+  rows: Rows,
   picks: List<(u8, u8)>,
   budget: u8,
   ceiling: SmallLimit,
 ) {
-  known = model.matches_of(picks, records.size)
+  records = model.records_of(rows)
+  known = model.matches_of(picks, records.count)
   if known.is_empty() { return }
 
-  plan = Plan.learn(model.table_of(records), known, budget, Options { max_block_size: ceiling })
+  plan = Plan.learn(records.table(), known, budget, Options { max_block_size: ceiling })
   model.expect_sound(plan, records, known, budget)
   for rule in plan.rules {
-    pairs = model.pairs_of(records, [rule])
-    for record in 0..records.size {
+    pairs = model.pairs_made_by(records, [rule])
+    for record in 0..records.count {
       expect pairs.count(pair => pair.first == record or pair.second == record) < ceiling
     }
   }

@@ -1,22 +1,21 @@
-// A slow, plain statement of what a plan has to do, and small cases to try it on. It calls none of
-// the package's code, apart from building the table that the package is given.
-import blocking { KeyTable, NoSuchRule, Pair, Plan, Rule }
+// A slow, plain statement of what a plan has to do, and small cases to try it on. It works out its
+// answers without calling any of the package's code.
+import blocking { NoSuchRule, Pair, Plan, Rule }
+import ./tables { Records }
 
 // With so few values, generated records often agree.
 pub type Value = x | y | z | absent | blank
 pub type Key = a | b | c
-pub type Record = [Value; 3]
-pub type Records = List<Record> where it.size <= 24
+pub type Row = [Value; 3]
+pub type Rows = List<Row> where it.size <= 24
 
-// A record with n values has the first n of these keys.
-pub const key_names: List<Text> = ["a", "b", "c", "d", "e", "f"]
+// A row of n values has the first n of these keys.
+const key_names: List<Text> = ["a", "b", "c", "d", "e", "f"]
 
-// Wherever `sources` is given, it has one for each record. If it's empty, the table never gets any.
-pub fn table_of<n>(records: [[Value; n]], sources: [Value] = []) -> KeyTable {
-  var table = KeyTable.new(records.size)
-  if not sources.is_empty() { table.set_sources(record => text_of(sources[record])) }
-  for key, name in key_names[..n] { table.add(name, record => text_of(records[record][key])) }
-  table
+pub fn records_of<n>(rows: [[Value; n]], sources: [Value] = []) -> Records {
+  var records = Records { count: rows.size, keys: Map(), sources: sources.map(text_of) }
+  for key, name in key_names[..n] { records.keys[name] = rows.map(row => text_of(row[key])) }
+  records
 }
 
 pub fn text_of(value: Value) -> Text? {
@@ -25,14 +24,6 @@ pub fn text_of(value: Value) -> Text? {
     :blank => ""
     :x | :y | :z => value.name
   }
-}
-
-fn source_of(sources: [Value], record: Size) -> Value? {
-  if sources.is_empty() or sources[record] is (:absent | :blank) { none } else { sources[record] }
-}
-
-pub fn have_same_source(sources: [Value], a: Size, b: Size) -> Bool {
-  source_of(sources, a) is not none and source_of(sources, a) == source_of(sources, b)
 }
 
 // Turns any numbers into matches between different records, which may be reversed or repeated.
@@ -44,39 +35,47 @@ pub fn matches_of(picks: [(u8, u8)], record_count: Size) -> List<Pair> {
   })
 }
 
-fn agree(one: [Value], other: [Value], name: Str) -> Bool {
-  key = key_names.find(name) else panic("a rule names a key that doesn't exist")
-  one[key] is not (:absent | :blank) and one[key] == other[key]
+// The only blank value that the cases have is an empty one.
+pub fn is_missing(value: Text?) -> Bool { value is none or value == "" }
+
+fn agree(values: [Text?], a: Size, b: Size) -> Bool {
+  not is_missing(values[a]) and values[a] == values[b]
+}
+
+fn source_of(records: Records, record: Size) -> Text? {
+  if records.sources.is_empty() or is_missing(records.sources[record]) { return none }
+  records.sources[record]
+}
+
+pub fn have_same_source(records: Records, a: Size, b: Size) -> Bool {
+  not records.sources.is_empty() and agree(records.sources, a, b)
 }
 
 // The block that a rule's keys put a record in, before any cut. It's empty if there's none.
-pub fn uncut_block_of<n>(records: [[Value; n]], rule: Rule, record: Size) -> List<Size> {
-  var block = List<Size>.filled_by(records.size, other => other)
-  block.retain(other => rule.keys.all(name => agree(records[record], records[other], name)))
+pub fn uncut_block_of(records: Records, rule: Rule, record: Size) -> List<Size> {
+  var block = List<Size>.filled_by(records.count, other => other)
+  for name in rule.keys { keep_agreeing(edit block, records.keys[name], record) }
   if rule.split is some(split) {
     for name in split.keys {
-      if block.size > split.above {
-        block.retain(other => agree(records[record], records[other], name))
-      }
+      if block.size > split.above { keep_agreeing(edit block, records.keys[name], record) }
     }
   }
 
   block
 }
 
+fn keep_agreeing(edit block: List<Size>, values: [Text?], record: Size) {
+  block.retain(other => agree(values, record, other))
+}
+
 // The block that a rule puts a record in, which is empty if it's in none.
-pub fn block_of<n>(
-  records: [[Value; n]],
-  rule: Rule,
-  record: Size,
-  sources: [Value] = [],
-) -> List<Size> {
+pub fn block_of(records: Records, rule: Rule, record: Size) -> List<Size> {
   block = uncut_block_of(records, rule, record)
   limit = rule.max_block_size else return block
   var runs = 1
   while runs * limit < block.size { runs += 1 }
-  if block.any(other => source_of(sources, other) != source_of(sources, record)) {
-    return deal(block, runs, sources).first_where(run => run.has(record)) else panic("it was dealt")
+  if block.any(other => source_of(records, other) != source_of(records, record)) {
+    return deal(records, block, runs).first_where(run => run.has(record)) else panic("it was dealt")
   }
 
   for run in 0..runs {
@@ -87,14 +86,14 @@ pub fn block_of<n>(
   []
 }
 
-fn deal(block: [Size], run_count: Size, sources: [Value]) -> List<List<Size>> {
-  var turns: List<Value?> = [none]
-  for record in 0..sources.size { turns.push_unique(source_of(sources, record)) }
+fn deal(records: Records, block: [Size], run_count: Size) -> List<List<Size>> {
+  var turns: List<Text?> = [none]
+  for record in 0..records.count { turns.push_unique(source_of(records, record)) }
 
   var runs = List.filled(run_count, List<Size>()), next = 0
   for source in turns {
     for record in block {
-      if source_of(sources, record) != source { continue }
+      if source_of(records, record) != source { continue }
       runs[next].push(record)
       next = if next == run_count - 1 { 0 } else { next + 1 }
     }
@@ -104,10 +103,10 @@ fn deal(block: [Size], run_count: Size, sources: [Value]) -> List<List<Size>> {
 }
 
 // Each block is counted at its first record.
-fn blocks_cut<n>(records: [[Value; n]], rule: Rule) -> Int {
+fn blocks_cut(records: Records, rule: Rule) -> Int {
   limit = rule.max_block_size else return 0
   var count = 0
-  for record in 0..records.size {
+  for record in 0..records.count {
     block = uncut_block_of(records, rule, record)
     if block.size > limit and block[0] == record { count += 1 }
   }
@@ -115,12 +114,12 @@ fn blocks_cut<n>(records: [[Value; n]], rule: Rule) -> Int {
   count
 }
 
-pub fn pairs_of<n>(records: [[Value; n]], rules: [Rule], sources: [Value] = []) -> List<Pair> {
+pub fn pairs_made_by(records: Records, rules: [Rule]) -> List<Pair> {
   var pairs = List<Pair>()
-  for first in 0..records.size {
-    blocks = rules.map(rule => block_of(records, rule, first, sources))
-    for second in first + 1..records.size {
-      if have_same_source(sources, first, second) { continue }
+  for first in 0..records.count {
+    blocks = rules.map(rule => block_of(records, rule, first))
+    for second in first + 1..records.count {
+      if have_same_source(records, first, second) { continue }
       if blocks.any(block => block.has(second)) { pairs.push(Pair { first, second }) }
     }
   }
@@ -133,26 +132,18 @@ pub fn is_known(known: [Pair], pair: Pair) -> Bool {
 }
 
 // Expects all that the spec promises of a plan, whichever rules it has.
-pub fn expect_sound<n>(
-  plan: Plan,
-  records: [[Value; n]],
-  known: [Pair],
-  budget: Size,
-  sources: [Value] = [],
-) {
+pub fn expect_sound(plan: Plan, records: Records, known: [Pair], budget: Size) {
   pairs = plan.pairs().list()
-  expect pairs == pairs_of(records, plan.rules, sources)
-  expect not pairs.any(pair => have_same_source(sources, pair.first, pair.second))
+  expect pairs == pairs_made_by(records, plan.rules)
+  expect not pairs.any(pair => have_same_source(records, pair.first, pair.second))
   expect pairs.size == plan.pair_count and pairs.size <= budget
   given = Set.of(pairs)
   expect given.size == pairs.size
-  expect pairs.all(pair => key_names[..n].any(name => {
-    agree(records[pair.first], records[pair.second], name)
-  }))
+  expect pairs.all(pair => records.keys.any((_, values) => agree(values, pair.first, pair.second)))
 
   var missed = List<Pair>(), known_count = 0
-  for first in 0..records.size {
-    for second in first + 1..records.size {
+  for first in 0..records.count {
+    for second in first + 1..records.count {
       pair = Pair { first, second }
       expect plan.has_pair(first, second) == given.has(pair)
       expect plan.has_pair(second, first) == given.has(pair)
@@ -168,7 +159,7 @@ pub fn expect_sound<n>(
   expect plan.summaries.size == plan.rules.size
   var made_earlier = Set<Pair>()
   for at, rule in plan.rules {
-    own = pairs_of(records, [rule], sources)
+    own = pairs_made_by(records, [rule])
     expect plan.summaries[at].pair_count == own.size
     expect plan.summaries[at].known_found == own.count(pair => is_known(known, pair))
     expect plan.summaries[at].blocks_cut == blocks_cut(records, rule)
