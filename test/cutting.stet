@@ -2,6 +2,7 @@
 // that cuts them may take only a few times as long as with one that keeps them whole.
 import blocking { KeyTable, Pair, Plan, Rule }
 import random
+import ../tests/timing { Timing }
 
 fn main() {
   slow = List.filled_by(case_count, seed => u64(seed)).filter(seed => not is_fast(case_of(seed)))
@@ -67,15 +68,10 @@ fn pair_count(table: KeyTable, key: Text) -> Size {
 // It gets a few tries, as the machine may be busy.
 fn is_fast(case: Case) -> Bool {
   for _ in 0..3 {
-    if time_to_learn(case, case.budget) <= time_to_learn(case, Size.largest()) * 4 { return true }
+    if Timing.measure(case.table, case.known, case.budget, Size.largest()).is_within(4) {
+      return true
+    }
   }
 
   false
-}
-
-fn time_to_learn(case: Case, budget: Size) -> Duration {
-  start = Clock.monotonic()
-  plan = Plan.learn(case.table, case.known, budget)
-  if plan.rules.is_empty() { panic("there are no rules") }
-  Clock.monotonic() - start
 }

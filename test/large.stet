@@ -2,6 +2,7 @@
 import blocking { KeyTable, Pair, Plan, Rule }
 import ../demo/people
 import ../tests/stairs { Stairs }
+import ../tests/timing { Timing }
 
 fn main() {
   learns_from_messy_customers()
@@ -77,20 +78,17 @@ fn skips_the_pairs_of_a_huge_source(new_records: [Size], old_match: Size) {
 
 fn cuts_blocks_of_every_size(top: Size, budget: Size, least_found: Size) {
   stairs = Stairs.new(top)
-  table = stairs.table()
-  (whole, whole_time) = timed_learn(table, stairs.known, stairs.old_count)
-  if not whole.missed.is_empty() { panic("whole blocks should find every match:\n{whole}") }
+  timing = Timing.measure(stairs.table(), stairs.known, budget, whole_budget: stairs.old_count)
+  (cut, whole) = (timing.cut, timing.whole)
+  if not whole.plan.missed.is_empty() {
+    panic("whole blocks should find every match:\n{whole.plan}")
+  }
 
-  (plan, time) = timed_learn(table, stairs.known, budget)
-  check_stream(plan, stairs.known, budget)
-  if top - plan.missed.size < least_found { panic("it should find {least_found}:\n{plan}") }
-  if time > whole_time * 5 { panic("cutting took {time}, and whole blocks {whole_time}") }
-}
-
-fn timed_learn(table: KeyTable, known: [Pair], budget: Size) -> (Plan, Duration) {
-  start = Clock.monotonic()
-  plan = Plan.learn(table, known, budget)
-  (plan, Clock.monotonic() - start)
+  check_stream(cut.plan, stairs.known, budget)
+  if top - cut.plan.missed.size < least_found { panic("it should find {least_found}:\n{cut.plan}") }
+  if not timing.is_within(5) {
+    panic("cutting took {cut.time}, and whole blocks {whole.time}")
+  }
 }
 
 // In record order, just one of the runs could have had records from both lists.
