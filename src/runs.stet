@@ -7,8 +7,9 @@ import ./meaning { run_start }
 // The fewest runs of at most `limit` records that a block of this size can be cut into.
 internal fn count_for(size: Size, limit: Size) -> Size { size.ceil_div(limit) }
 
-// One of the `count` even runs of a block that's cut in record order.
-internal fn in_order(block: [Size], count: Int, run: Int) -> [Size] {
+// One of the `count` even runs of a block that's cut in record order. It's `inline` so that a
+// caller's loop can drop its guards.
+internal inline fn in_order(block: [Size], count: Int, run: Int) -> [Size] {
   block[run * block.size / count..(run + 1) * block.size / count]
 }
 
