@@ -93,6 +93,7 @@ fn Batch.is_paired_earlier(edit self, second: Size) -> Bool {
 
   @passed = second
   for at, edit record in @reached {
+    // None of the groupings that are done pairs the two.
     invariant every done in 0..at { not @set.joins_by(done, Pair { first: @first, second }) }
 
     while record < second {

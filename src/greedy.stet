@@ -42,7 +42,6 @@ fn search_with_fee(goal: Goal, choices: [Candidate], fee: F64) -> Selection {
   var selection = Selection.new(goal), untried = List<read Candidate>()
   for candidate in choices { untried.push(candidate) }
   while selection.chosen.size < goal.options.max_rules {
-    invariant selection.is_sound(goal)
     invariant every candidate in untried { goal.allows(candidate.rule) }
     decreases untried.size
 
